@@ -25,6 +25,18 @@ pub fn Mountain.feature(self, column: Int, row: Int) -> Feature {
   @cell(column, row)?.feature else :solid
 }
 
+// Returns the cells that have such a feature, from left to right.
+pub fn Mountain.spots(self, is_wanted: fn(Feature) -> Bool) -> List<Spot> {
+  var found = List<Spot>()
+  for column, cells in @columns {
+    for row, cell in cells {
+      if is_wanted(cell.feature) { found.push(Spot { column, row }) }
+    }
+  }
+
+  found
+}
+
 fn Mountain.is_tunnel(self, column: Int, row: Int) -> Bool { @feature(column, row).is_tunnel }
 
 // Fails with a Refusal if the lens can't go there.
