@@ -1,4 +1,5 @@
 // Reads a mountain from a picture that's typed in the source, with one character for each cell.
+import ./boulders { Boulder, Piles }
 import ./cell { Cell, Feature, Rock }
 import ./mountain { Mountain }
 
@@ -38,4 +39,20 @@ fn cells_of(symbols: [u8]) -> List<Cell> {
     rock: if symbols[row] == 'X' { :granite } else { stratum(row, height) },
     feature: feature_of(symbols[row]) else panic("a sketch has a gap under its ground"),
   })
+}
+
+// A boulder is typed as its arrow.
+pub fn piles(picture: Str) -> Piles {
+  var found = Piles(), id = 0
+  for symbols in columns_of(picture) {
+    var pile = List<Boulder>()
+    for symbol in symbols.filter(symbol => symbol is '<' | '>') {
+      pile.push(Boulder { id, arrow: if symbol == '<' { :left } else { :right } })
+      id += 1
+    }
+
+    found.push(pile)
+  }
+
+  found
 }

@@ -1,0 +1,122 @@
+// A game as it stands between two days: what the marmot needs, and whether she has it.
+import ./boulders { Piles, Roll }
+import ./cell { Spot }
+import ./lens { Injection, Lens }
+import ./mountain { Mountain }
+import ./passages
+import ./sketch
+import ./spring
+
+// What's on top of a column. It rides up with the column.
+pub type Ground = bare | meadow | hollow | flowers
+
+// `lenses` has one lens for each day that's left. They can be used in any order.
+pub data Game {
+  mountain: Mountain,
+  piles: Piles,
+  ground: List<Ground>,
+  lenses: List<Lens>,
+  days_gone: Int = 0,
+  is_crushed: Bool = false,
+}
+
+pub type Mishap = crushed | flooded | out_of_days
+pub type Outcome = playing | won | lost(Mishap)
+
+// A day's swelling, with the game as it left it.
+pub data Day { injection: Injection, rolls: List<Roll>, game: Game }
+
+table ground_of(symbol: u8) -> Ground {
+  'm'  => :meadow
+  'u'  => :hollow
+  '*'  => :flowers
+  else => :bare
+}
+
+// The picture's last line says what's on top of each column.
+pub fn Game.sketched(picture: Str, take lenses: List<Lens>) -> Game {
+  (above, some(marks)) = picture.cut_last('\n') else panic("a sketch has no line of marks")
+  Game {
+    mountain: sketch.mountain(above),
+    piles: sketch.piles(above),
+    ground: marks.bytes.map(ground_of),
+    lenses,
+  }
+}
+
+// Fails with a Refusal if the lens can't go there.
+pub fn Game.play(self, injection: Injection) -> Day {
+  require @lenses.has(injection.lens)
+
+  days_gone = @days_gone + 1
+  mountain = @mountain.injected(injection, days_gone)
+  var piles = @piles, lenses = @lenses
+  _ = lenses.remove(lenses.find(injection.lens) else panic("the lens is in the list"))
+  rolls = boulders.settle(mountain.heights(), edit piles)
+
+  // A boulder crushes the meadow even if it only rolls across.
+  is_crushed =
+    @is_crushed or rolls.any(roll => roll.path.any(spot => @ground[spot.column] == :meadow))
+  game = Game { mountain, piles, ground: @ground, lenses, days_gone, is_crushed }
+  Day { injection, rolls, game }
+}
+
+pub fn Game.den(self) -> Spot {
+  @mountain.spots(feature => feature == :den).first() else panic("every mountain has a den")
+}
+
+// The cells that the marmot can walk to.
+pub fn Game.burrow(self) -> List<Spot> { passages.joined(@mountain, :tunnel, @den()) }
+pub fn Game.rooms(self) -> List<Spot> { @mountain.spots(feature => feature.is_room) }
+
+pub data Tally { done: Int, total: Int }
+
+pub fn Tally.is_complete(self) -> Bool { @done == @total }
+
+pub fn Game.rooms_joined(self) -> Tally {
+  (burrow, rooms) = (@burrow(), @rooms())
+  Tally { done: rooms.count(room => burrow.has(room)), total: rooms.size }
+}
+
+pub fn Game.boulders_safe(self) -> Tally {
+  claim result.is_complete()
+    == every column, pile in @piles { pile.is_empty() or @ground.get(column) == :hollow }
+
+  var tally = Tally { done: 0, total: 0 }
+  for column, pile in @piles {
+    tally.total += pile.size
+    if @ground[column] == :hollow { tally.done += pile.size }
+  }
+
+  tally
+}
+
+pub fn Game.flowers_watered(self) -> Tally {
+  Tally {
+    done: @wet_ground().count(it => it == :flowers),
+    total: @ground.count(it => it == :flowers),
+  }
+}
+
+fn Game.wet_ground(self) -> List<Ground> {
+  water = spring.find(@mountain) else return []
+  @ground[water.first_wet..water.last_wet + 1]
+}
+
+pub fn Game.outcome(self) -> Outcome {
+  // No game is won while a boulder is on the meadow, or anywhere else but in a hollow.
+  claim if result == :won {
+    every column, pile in @piles { pile.is_empty() or @ground.get(column) == :hollow }
+  }
+
+  if @is_crushed { return :lost(:crushed) }
+  if @wet_ground().has(:meadow) { return :lost(:flooded) }
+  if @is_solved() { return :won }
+  if @lenses.is_empty() { :lost(:out_of_days) } else { :playing }
+}
+
+fn Game.is_solved(self) -> Bool {
+  @boulders_safe().is_complete()
+    and @flowers_watered().is_complete()
+    and @rooms_joined().is_complete()
+}

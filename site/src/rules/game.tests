@@ -1,0 +1,77 @@
+import ./mountain { Refusal }
+
+fn blister(column: Int, row: Int) -> Injection {
+  Injection { lens: :blister, at: Spot { column, row } }
+}
+
+fn slope(take lenses: List<Lens>) -> Game {
+  Game.sketched(
+    """
+          >
+      D####  #
+      .##### #
+      ..###M##
+      #..#.###
+      ###.####
+      ########
+      mm----u-
+      """,
+    lenses,
+  )
+}
+
+test "one deep lens joins the burrow and rolls the boulder home" {
+  game = slope([:sill, :blister])
+  expect game.outcome() == :playing
+  expect game.rooms_joined() == Tally { done: 0, total: 1 }
+  expect game.boulders_safe() == Tally { done: 0, total: 1 }
+
+  after = game.play(blister(3, 0)).game
+  expect after.outcome() == :won
+  expect after.lenses == [:sill] and after.days_gone == 1
+}
+
+test "a safe boulder isn't enough while the burrow is broken" {
+  after = slope([:blister]).play(blister(1, 0)).game
+  expect after.boulders_safe().is_complete()
+  expect after.outcome() == :lost(:out_of_days)
+}
+
+test "a day uses up only one of two equal lenses" {
+  expect slope([:blister, :blister]).play(blister(1, 0)).game.lenses == [:blister]
+}
+
+expect slope([:blister]).play(blister(3, 1)) fails Refusal.scorches_tunnel
+
+test "a boulder that crosses the meadow loses the game, even if it ends in a hollow" {
+  game = Game.sketched(
+    """
+        >
+      ###
+      ####
+      #####M
+      ---mu-
+      """,
+    [:blister],
+  )
+  after = game.play(blister(1, 0)).game
+  expect after.boulders_safe().is_complete()
+  expect after.outcome() == :lost(:crushed)
+}
+
+test "water wins the game on the flowers, and loses it on the meadow" {
+  game = Game.sketched(
+    """
+       ### ###
+      #########
+      #~~~S~~~#
+      ########M
+      *-------m
+      """,
+    [:blister, :dome],
+  )
+  expect game.flowers_watered() == Tally { done: 0, total: 1 }
+  expect game.outcome() == :playing
+  (column, outcome) = each((6, Outcome.won), (2, Outcome.lost(:flooded)))
+  expect game.play(Injection { lens: :dome, at: Spot { column, row: 2 } }).game.outcome() == outcome
+}
