@@ -1,0 +1,29 @@
+// Paints a whole frame, from back to front.
+import browser
+import ./brush { Pen }
+import ./layout
+import ./rock
+import ./scene { Scene }
+import ./sky
+
+pub fn paint(pen: Pen, scene: Scene, seconds: F64) {
+  fit_canvas(pen)
+  sky.paint(pen, seconds, 0.0)
+  rock.paint(pen, scene)
+  rock.paint_turf(pen, scene)
+}
+
+// Gives the canvas a pixel for each of the screen's, so that lines are sharp at any size.
+fn fit_canvas(pen: Pen) {
+  canvas = pen.canvas
+  across = (F64(canvas.client_width) * window.device_pixel_ratio).to_int_clamped(1, 2400)
+  scale = F64(across) / layout.width
+  if canvas.width != across {
+    canvas.width = across
+    canvas.height = (layout.height * scale).to_int_clamped(1, 2400)
+  }
+
+  pen.set_transform(scale, 0, 0, scale, 0, 0)
+  pen.line_cap = :round
+  pen.line_join = :round
+}
