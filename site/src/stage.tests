@@ -15,3 +15,23 @@ test "each column is drawn to its height" {
     expect is_sky(tab, column, height) and not is_sky(tab, column, height - 1)
   }
 }
+
+// Reads a row of cells, with o for a lit tunnel and a dot for a dark one.
+fn tunnels_in(tab: BrowserTab, row: Int) -> Text {
+  List
+    .filled_by(24, column => {
+      seen = color(tab, column, row)
+      match (seen.r, seen.g, seen.b) {
+        (255, 233, 184) => "o"
+        (26, 17, 20) => "."
+        else => "#"
+      }
+    })
+    .join("")
+}
+
+test "tunnels are lit as far as the marmot can walk" {
+  tab = open_game()
+  expect tunnels_in(tab, 5) == "##.#####..#####ooo######"
+  expect tunnels_in(tab, 4) == "##.###...#.###.##ooo####"
+}

@@ -5,12 +5,15 @@ import ./layout
 import ./rock
 import ./scene { Scene }
 import ./sky
+import ./tunnels
 
 pub fn paint(pen: Pen, scene: Scene, seconds: F64) {
   fit_canvas(pen)
   sky.paint(pen, seconds, 0.0)
   rock.paint(pen, scene)
+  tunnels.paint(pen, scene)
   rock.paint_turf(pen, scene)
+  tunnels.paint_rooms(pen, scene, seconds)
 }
 
 // Gives the canvas a pixel for each of the screen's, so that lines are sharp at any size.
