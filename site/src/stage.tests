@@ -35,3 +35,14 @@ test "tunnels are lit as far as the marmot can walk" {
   expect tunnels_in(tab, 5) == "##.#####..#####ooo######"
   expect tunnels_in(tab, 4) == "##.###...#.###.##ooo####"
 }
+
+// A boulder's middle is on the shaft of its white arrow.
+fn is_boulder(tab: BrowserTab, column: Int, row: Int) -> Bool {
+  seen = color(tab, column, row)
+  (seen.r, seen.g, seen.b) == (255, 255, 255)
+}
+
+test "a boulder stands on its column" {
+  tab = open_game()
+  expect is_boulder(tab, 13, 9) and not is_boulder(tab, 15, 8)
+}

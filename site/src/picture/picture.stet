@@ -5,15 +5,22 @@ import ./layout
 import ./rock
 import ./scene { Scene }
 import ./sky
+import ./stones
+import ./surface
 import ./tunnels
+import ./water
 
 pub fn paint(pen: Pen, scene: Scene, seconds: F64) {
   fit_canvas(pen)
   sky.paint(pen, seconds, 0.0)
   rock.paint(pen, scene)
+  water.paint_vein(pen, scene, seconds)
   tunnels.paint(pen, scene)
   rock.paint_turf(pen, scene)
+  water.paint_stream(pen, scene, seconds)
+  surface.paint(pen, scene, seconds)
   tunnels.paint_rooms(pen, scene, seconds)
+  for (boulder, center) in scene.boulders() { stones.paint(pen, boulder, center) }
 }
 
 // Gives the canvas a pixel for each of the screen's, so that lines are sharp at any size.

@@ -1,4 +1,5 @@
 // What one frame shows, which may be partway through a day's swelling.
+import ../rules/boulders { Boulder }
 import ../rules/cell { Spot }
 import ../rules/game { Game }
 import ../rules/lens { Injection }
@@ -29,4 +30,16 @@ pub fn Scene.surface(self, column: Int) -> Point {
 
 pub fn Scene.skyline(self) -> List<Point> {
   List.filled_by(@game.mountain.width(), column => @surface(column))
+}
+
+pub fn Scene.boulders(self) -> List<(Boulder, Point)> {
+  var placed = List<(Boulder, Point)>()
+  for column, pile in @game.piles {
+    ground = @game.mountain.columns[column].size
+    for level, boulder in pile {
+      placed.push((boulder, @center_of(Spot { column, row: ground + level })))
+    }
+  }
+
+  placed
 }
