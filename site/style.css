@@ -12,10 +12,23 @@
   --grass: #9bd77a;
 }
 
-body { background: var(--night); color: var(--cream) }
+html, body, main { background: var(--night); color: var(--cream) }
 
-h1 { font-size: 1.7rem; color: var(--cream); white-space: nowrap }
+/* The mountain is as wide as it can be while the whole page still fits the window's height. */
+main {
+  display: grid;
+  grid-template: "header header" auto "stage story" auto "stage panel" 1fr
+    / minmax(0, max(30rem, (100dvh - 9rem) * 960 / 690)) 19rem;
+  gap: 0.9rem 1.5rem;
+  justify-content: center;
+  padding: 1rem 1.25rem 0;
+}
 
-.stage { position: relative; max-width: 960px }
+main > header { grid-area: header; display: flex; flex-wrap: wrap; align-items: center; gap: 0.5rem 1rem; margin: 0 }
 
-canvas { display: block; width: 100%; height: auto; aspect-ratio: 960 / 690; border-radius: 14px }
+h1 { margin: 0 auto 0 0; font-size: 1.8rem; color: var(--cream); white-space: nowrap }
+
+@media (max-width: 820px) {
+  main { grid-template: "header" "story" "stage" "panel" / minmax(0, 1fr); gap: 0.6rem; padding: 0.75rem }
+  h1 { font-size: 1.4rem }
+}

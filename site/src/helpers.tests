@@ -19,3 +19,24 @@ pub fn color(tab: BrowserTab, column: Int, row: Int) -> TestColor {
   (x, y) = pixel(tab, column, row)
   tab.color_at(css("canvas"), x, y)
 }
+
+pub fn aim(tab: BrowserTab, column: Int, row: Int) {
+  (x, y) = pixel(tab, column, row)
+  tab.point_at(css("canvas"), x, y)
+}
+
+pub fn click_cell(tab: BrowserTab, column: Int, row: Int) {
+  aim(tab, column, row)
+  tab.pointer_down()
+  tab.pointer_up()
+}
+
+// Injects, and waits until everything has stopped rolling.
+pub fn inject(tab: BrowserTab, column: Int, row: Int) {
+  click_cell(tab, column, row)
+  wait(4s)
+}
+
+pub fn goals(tab: BrowserTab) -> List<Text> { tab.texts(css(".goals b")) }
+pub fn lenses(tab: BrowserTab) -> List<Text> { tab.texts(css(".lens")) }
+pub fn caption(tab: BrowserTab) -> Text { tab.texts(css(".caption p")).join("") }

@@ -1,23 +1,80 @@
-// The canvas that the mountain is drawn on.
+// The canvas that the mountain is drawn on, and the line beneath it that says what a move would do.
 import browser
+import ./picture/layout { Point }
 import ./picture/picture
 import ./picture/scene { Scene }
-import ./rules/levels
+import ./play
+import ./result { Result }
+import ./words
+
+// A mouse aims by hovering and injects by clicking. A finger hides the cell that it's on, so it
+// only aims, and a button injects.
+var is_hovering = false
+var is_pressed = false
 
 pub view Stage() {
   <div class="stage">
     <canvas
+      id="mountain"
+      tabindex="0"
       role="img"
-      aria-label="A mountain in cross section"
+      aria-label="The mountain in cross section. The arrow keys aim, and Enter injects."
       on.mount={await animate(element)}
+      on.pointerdown={press(event)}
+      on.pointermove={follow(event)}
+      on.pointerup={release(event)}
+      on.pointercancel={@is_pressed = false}
+      on.pointerleave={leave()}
+      on.keydown.enter={play.inject()}
+      on.keydown.space.prevent={play.inject()}
     ></canvas>
+    <Result/>
+    <div class="caption">
+      <p role="status" class.refused={play.forecast is some(:refused(_, _))}>{caption()}</p>
+      if not @is_hovering and play.forecast is some(:allowed(_)) {
+        <button class="primary" on.click={play.inject()}>"Inject"</button>
+      }
+    </div>
   </div>
+}
+
+fn caption() -> Text {
+  match play.forecast {
+    some(:allowed(day)) => words.forecast(play.current, day)
+    some(:refused(_, reason)) => words.refusal(reason)
+    none if play.can_move => "Pick a spot in the rock, and inject magma there."
+    none => ""
+  }
+}
+
+fn follow(event: PointerEvent) {
+  @is_hovering = not (event.touch or event.pen)
+  spot = layout.spot_at(Point { x: event.x, y: event.y } * (layout.width / event.width))
+  is_in_rock = play.current.mountain.cell(spot.column, spot.row) is not none
+  play.aim_at(if is_in_rock { spot } else { none })
+}
+
+fn press(event: PointerEvent) {
+  follow(event)
+  @is_pressed = @is_hovering and event.button == 0 and play.can_move
+}
+
+fn release(event: PointerEvent) {
+  if not @is_pressed { return }
+  @is_pressed = false
+  follow(event)
+  play.inject()
+}
+
+fn leave() {
+  if @is_hovering { play.aim_at(none) }
+  @is_hovering = false
 }
 
 fn animate(canvas: HTMLCanvasElement) {
   pen = canvas.get_context("2d") else return
   loop {
     now = await Window.next_frame()
-    picture.paint(pen, Scene { game: levels.all[0].start }, now / 1000.0)
+    picture.paint(pen, Scene { game: play.current }, now / 1000.0)
   }
 }

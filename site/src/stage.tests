@@ -1,6 +1,6 @@
 // These read the drawing back from the canvas, and compare it with the levels' sketches.
 import test_tabs { BrowserTab }
-import ./helpers { color, open_game }
+import ./helpers { color, inject, open_game }
 
 with test_tabs
 
@@ -45,4 +45,22 @@ fn is_boulder(tab: BrowserTab, column: Int, row: Int) -> Bool {
 test "a boulder stands on its column" {
   tab = open_game()
   expect is_boulder(tab, 13, 9) and not is_boulder(tab, 15, 8)
+}
+
+fn is_molten(tab: BrowserTab, column: Int, row: Int) -> Bool {
+  seen = color(tab, column, row)
+  seen.r > 250 and seen.b < 140
+}
+
+test "after a day, the picture has the lens, the joined tunnel and the boulder in its hollow" {
+  tab = open_game()
+  inject(tab, 12, 0)
+  thickness = [9, 10, 11, 12, 13, 14, 15].map(
+    column => [0, 1, 2, 3].count(row => is_molten(tab, column, row))
+  )
+  expect thickness == [0, 1, 2, 3, 2, 1, 0]
+  expect tunnels_in(tab, 2) == "########################"
+  expect tunnels_in(tab, 3) == "##ooooo#################"
+  expect is_boulder(tab, 15, 8) and not is_boulder(tab, 13, 11)
+  expect is_sky(tab, 12, 12) and not is_sky(tab, 12, 11)
 }

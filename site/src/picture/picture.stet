@@ -2,6 +2,7 @@
 import browser
 import ./brush { Pen }
 import ./layout
+import ./magma
 import ./rock
 import ./scene { Scene }
 import ./sky
@@ -14,6 +15,7 @@ pub fn paint(pen: Pen, scene: Scene, seconds: F64) {
   fit_canvas(pen)
   sky.paint(pen, seconds, 0.0)
   rock.paint(pen, scene)
+  magma.paint(pen, scene, seconds)
   water.paint_vein(pen, scene, seconds)
   tunnels.paint(pen, scene)
   rock.paint_turf(pen, scene)

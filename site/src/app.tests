@@ -1,0 +1,62 @@
+import test_tabs { css, wait }
+import ./helpers { aim, caption, goals, inject, lenses, open_game, pixel }
+
+with test_tabs
+
+test "a dome under the dip wins the first mountain, as its forecast says" {
+  tab = open_game()
+  expect goals(tab) == ["0/1", "0/1"] and lenses(tab) == ["Dome 9 cells"]
+  aim(tab, 12, 1)
+  expect caption(tab) == "Dome in column 13, 8 deep: tunnels join, 1 boulder rolls."
+  inject(tab, 12, 1)
+  expect goals(tab) == ["1/1", "1/1"] and lenses(tab) == ["Day 1 spent"]
+  expect tab.is_visible("The marmot is home") and tab.is_visible("It took 1 day of swelling.")
+}
+
+test "a wasted day can be taken back" {
+  tab = open_game()
+  inject(tab, 12, 7)
+  expect goals(tab) == ["0/1", "1/1"] and tab.is_visible("The days have run out")
+  tab.click(each("Take it back", "Undo", "Restart"))
+  expect goals(tab) == ["0/1", "0/1"] and lenses(tab) == ["Dome 9 cells"]
+  expect tab.is_disabled("Undo") and not tab.is_visible("The days have run out")
+}
+
+test "a refused injection says why, and costs no day" {
+  tab = open_game()
+  for (column, row, reason) in [
+    (12, 2, "Too close! Magma can't touch a tunnel."),
+    (1, 0, "The whole lens has to fit inside the picture."),
+    (18, 11, "That would erupt. The whole lens needs rock above it."),
+    (3, 12, "Pick a spot in the rock, and inject magma there."),
+  ] {
+    inject(tab, column, row)
+    expect caption(tab) == reason and lenses(tab) == ["Dome 9 cells"]
+  }
+}
+
+test "a right click, or a press that's dragged off the canvas, injects nothing" {
+  tab = open_game()
+  aim(tab, 12, 1)
+  tab.right_click(css("canvas"))
+  aim(tab, 12, 1)
+  tab.pointer_down()
+  aim(tab, 26, 1)
+  tab.pointer_up()
+  wait(4s)
+  expect lenses(tab) == ["Dome 9 cells"]
+}
+
+test "a finger only aims, and a button injects" {
+  tab = open_game()
+  tab.resize(390, 800)
+  (x, y) = pixel(tab, 12, 1)
+  tab.finger_down(css("canvas"), x - 60.0, y)
+  tab.finger_move(css("canvas"), x, y)
+  tab.finger_up()
+  wait(4s)
+  expect lenses(tab) == ["Dome 9 cells"]
+  tab.tap("Inject")
+  wait(4s)
+  expect tab.is_visible("The marmot is home") and not tab.overflows_horizontally(css("html"))
+}

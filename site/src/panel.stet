@@ -1,0 +1,78 @@
+// Beside the mountain: its story, its goals, the lenses that are left and the buttons.
+import icons { Icon }
+import ./play
+import ./rules/game { Tally }
+import ./rules/lens { Lens }
+
+pub view Story() {
+  <hgroup class="story">
+    <h2>{play.level.name}</h2>
+    <p>{play.level.advice}</p>
+  </hgroup>
+}
+
+pub view Panel() {
+  <aside>
+    <Lenses/>
+    <div>
+      <h3>"The marmot needs"</h3>
+      <ul class="goals">
+        <Goal label="Tunnels joined" tally={play.current.rooms_joined()}/>
+        <Goal label="Boulders in flagged hollows" tally={play.current.boulders_safe()}/>
+        <Goal label="Gentians watered" tally={play.current.flowers_watered()}/>
+      </ul>
+    </div>
+    <div class="tools">
+      <button disabled={not play.can_undo} on.click={play.undo_day()}>
+        <Icon name={icons.undo_2}/>"Undo"
+      </button>
+      <button disabled={not play.can_undo} on.click={play.start_over()}>
+        <Icon name={icons.rotate_ccw}/>"Restart"
+      </button>
+    </div>
+  </aside>
+}
+
+view Goal(label: Str, tally: Tally) {
+  if tally.total == 0 { return }
+  <li class.met={tally.is_complete()}>
+    if tally.is_complete() {
+      <Icon name={icons.circle_check}/>
+    } else {
+      <Icon name={icons.circle_dashed}/>
+    }
+    <span>"{label} "</span>
+    <b>"{tally.done}/{tally.total}"</b>
+  </li>
+}
+
+view Lenses() {
+  <div>
+    <h3 class="days">"{play.current.lenses.size.with_noun("day", "days")} of swelling left"</h3>
+    <div class="lenses">
+      for position, lens in play.current.lenses key position {
+        <button
+          class="plain lens"
+          aria-pressed={position == play.chosen}
+          disabled={not play.can_move}
+          on.click={play.choose(position)}
+        >
+          <LensShape lens={lens}/>
+          <b>"{lens.title} "</b>
+          <small>"{lens.cells} cells"</small>
+        </button>
+      }
+      for day in 1..=play.current.days_gone { <div class="lens spent">"Day {day} spent"</div> }
+    </div>
+  </div>
+}
+
+view LensShape(lens: Lens) {
+  <svg viewBox="0 0 50 30" aria-hidden="true">
+    for offset in -lens.radius..=lens.radius {
+      for row in 0..lens.thickness(offset) {
+        <rect x={20 + 10 * offset} y={20 - 10 * row} width="9" height="9" rx="1.5"/>
+      }
+    }
+  </svg>
+}

@@ -1,0 +1,67 @@
+// The game that's being played, and all that the player can do to it.
+import extra/undo
+import ./rules/cell { Spot }
+import ./rules/game { Day, Game }
+import ./rules/lens { Injection }
+import ./rules/levels
+import ./rules/mountain { Refusal }
+
+// What would happen if the player injected where they're aiming.
+pub type Forecast = allowed(Day) | refused(Injection, Refusal)
+
+pub var level = levels.all[0]
+pub var current = levels.all[0].start
+pub var aim: Spot? = none
+
+// This is a position among the lenses that are left.
+pub var chosen = 0
+
+var history = undo.History<Game>.new()
+
+pub live outcome = @current.outcome()
+pub live can_undo = @history.can_undo()
+pub live can_move = @outcome == :playing
+pub live forecast = if @can_move { look_ahead() } else { none }
+
+fn look_ahead() -> Forecast? {
+  injection = Injection { lens: try @current.lenses.get(@chosen), at: try @aim }
+  day = @current.play(injection) catch reason { return :refused(injection, reason) }
+  :allowed(day)
+}
+
+pub fn aim_at(spot: Spot?) { @aim = spot }
+
+// Moves the aim, and keeps it in the rock. The first nudge puts it in the mountain's middle.
+pub fn nudge(across: Int, up: Int) {
+  heights = @current.mountain.heights()
+  wanted = @aim.map(from => Spot { column: from.column + across, row: from.row + up })
+    else Spot { column: heights.size / 2, row: 0 }
+  column = wanted.column.clamp(0, heights.size - 1)
+  @aim = Spot { column, row: wanted.row.clamp(0, heights[column] - 1) }
+}
+
+pub fn choose(position: Int) {
+  if @can_move and position < @current.lenses.size { @chosen = position }
+}
+
+pub fn inject() {
+  some(:allowed(day)) = @forecast else return
+  @history.record(@current)
+  @current = day.game
+  begin_day()
+}
+
+pub fn undo_day() {
+  if @history.undo(edit @current) { begin_day() }
+}
+
+pub fn start_over() {
+  @current = @level.start
+  @history.clear()
+  begin_day()
+}
+
+fn begin_day() {
+  @chosen = 0
+  @aim = none
+}
