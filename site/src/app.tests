@@ -1,5 +1,5 @@
 import test_tabs { css, wait }
-import ./helpers { aim, caption, goals, inject, lenses, open_game, pixel }
+import ./helpers { aim, caption, click_cell, goals, inject, lenses, open_game, pixel }
 
 with test_tabs
 
@@ -59,4 +59,16 @@ test "a finger only aims, and a button injects" {
   tab.tap("Inject")
   wait(4s)
   expect tab.is_visible("The marmot is home") and not tab.overflows_horizontally(css("html"))
+}
+
+test "the result waits for the boulder, and never comes if the day is undone first" {
+  tab = open_game()
+  click_cell(tab, 12, 1)
+  wait(1500ms)
+  expect goals(tab) == ["0/1", "0/1"] and not tab.is_visible("The marmot is home")
+  tab.click("Undo")
+  wait(4s)
+  expect lenses(tab) == ["Dome 9 cells"] and not tab.is_visible("The marmot is home")
+  inject(tab, 12, 1)
+  expect tab.is_visible("The marmot is home")
 }

@@ -17,9 +17,9 @@ pub view Panel() {
     <div>
       <h3>"The marmot needs"</h3>
       <ul class="goals">
-        <Goal label="Tunnels joined" tally={play.current.rooms_joined()}/>
-        <Goal label="Boulders in flagged hollows" tally={play.current.boulders_safe()}/>
-        <Goal label="Gentians watered" tally={play.current.flowers_watered()}/>
+        <Goal label="Tunnels joined" tally={play.shown.rooms_joined()}/>
+        <Goal label="Boulders in flagged hollows" tally={play.shown.boulders_safe()}/>
+        <Goal label="Gentians watered" tally={play.shown.flowers_watered()}/>
       </ul>
     </div>
     <div class="tools">

@@ -1,5 +1,8 @@
 // The game that's being played, and all that the player can do to it.
 import extra/undo
+import ./picture/homecoming { Homecoming }
+import ./picture/replay { Replay }
+import ./picture/scene { Scene }
 import ./rules/cell { Spot }
 import ./rules/game { Day, Game }
 import ./rules/lens { Injection }
@@ -18,9 +21,15 @@ pub var chosen = 0
 
 var history = undo.History<Game>.new()
 
-pub live outcome = @current.outcome()
+// A day takes effect at once, and is then played out. So stopping it partway loses nothing.
+var playing_out: Replay? = none
+var scene_began = Clock.monotonic()
+
+// The goals and the result wait until the last boulder has stopped.
+pub live shown = @playing_out?.before else @current
+pub live outcome = @shown.outcome()
 pub live can_undo = @history.can_undo()
-pub live can_move = @outcome == :playing
+pub live can_move = @outcome == :playing and @playing_out is none
 pub live forecast = if @can_move { look_ahead() } else { none }
 
 fn look_ahead() -> Forecast? {
@@ -46,9 +55,30 @@ pub fn choose(position: Int) {
 
 pub fn inject() {
   some(:allowed(day)) = @forecast else return
-  @history.record(@current)
+  before = copy @current
+  @history.record(before)
   @current = day.game
   begin_day()
+  play_out(Replay { before, day })
+}
+
+action play_out(events: Replay) {
+  restart if running
+
+  @playing_out = events
+  await sleep(replay.swelling_time)
+  for roll in events.day.rolls { await sleep(replay.step_time * (roll.path.size - 1)) }
+  @playing_out = none
+  @scene_began = Clock.monotonic()
+}
+
+pub fn scene_now() -> Scene {
+  elapsed = Clock.monotonic() - @scene_began
+  if @playing_out is some(events) { return events.scene(elapsed) }
+  Scene {
+    game: @current,
+    homecoming: if @outcome == :won { Homecoming(@current, elapsed) } else { none },
+  }
 }
 
 pub fn undo_day() {
@@ -62,6 +92,9 @@ pub fn start_over() {
 }
 
 fn begin_day() {
+  play_out.stop()
+  @playing_out = none
+  @scene_began = Clock.monotonic()
   @chosen = 0
   @aim = none
 }

@@ -2,7 +2,6 @@
 import browser
 import ./picture/layout { Point }
 import ./picture/picture
-import ./picture/scene { Scene }
 import ./play
 import ./result { Result }
 import ./words
@@ -75,6 +74,6 @@ fn animate(canvas: HTMLCanvasElement) {
   pen = canvas.get_context("2d") else return
   loop {
     now = await Window.next_frame()
-    picture.paint(pen, Scene { game: play.current }, now / 1000.0)
+    picture.paint(pen, play.scene_now(), now / 1000.0)
   }
 }

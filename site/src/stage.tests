@@ -1,5 +1,5 @@
 // These read the drawing back from the canvas, and compare it with the levels' sketches.
-import test_tabs { BrowserTab }
+import test_tabs { BrowserTab, wait }
 import ./helpers { color, inject, open_game }
 
 with test_tabs
@@ -55,11 +55,15 @@ fn is_molten(tab: BrowserTab, column: Int, row: Int) -> Bool {
 test "after a day, the picture has the lens, the joined tunnel and the boulder in its hollow" {
   tab = open_game()
   inject(tab, 12, 0)
+  wait(2s)
   thickness = [9, 10, 11, 12, 13, 14, 15].map(
     column => [0, 1, 2, 3].count(row => is_molten(tab, column, row))
   )
   expect thickness == [0, 1, 2, 3, 2, 1, 0]
-  expect tunnels_in(tab, 2) == "########################"
+
+  // The den in column 20 is empty, since the marmot has gone out.
+  expect tunnels_in(tab, 5) == "##o#####oooooooooo######"
+  expect tunnels_in(tab, 4) == "##o###ooo########oooo###"
   expect tunnels_in(tab, 3) == "##ooooo#################"
   expect is_boulder(tab, 15, 8) and not is_boulder(tab, 13, 11)
   expect is_sky(tab, 12, 12) and not is_sky(tab, 12, 11)

@@ -3,7 +3,7 @@ import browser
 import ../rules/cell { Spot }
 import ./brush { Pen, scatter }
 import ./layout { Point, cell_size, half_cell }
-import ./scene { Scene }
+import ./scene { Scene, Swelling }
 
 pub fn paint(pen: Pen, scene: Scene, seconds: F64) {
   paint_chamber(pen, seconds)
@@ -14,6 +14,33 @@ pub fn paint(pen: Pen, scene: Scene, seconds: F64) {
       // Each lens is a little cooler than the next day's.
       heat = 1.0 / F64(1 + scene.game.days_gone - day)
       paint_melt(pen, scene.center_of(Spot { column, row }), cell_size, heat, seconds)
+    }
+  }
+
+  if scene.swelling is some(swelling) {
+    paint_feeder(pen, swelling.injection.at, scene.dusk)
+    paint_growing_lens(pen, swelling, seconds)
+  }
+}
+
+// The crack that brings the magma up opens and closes again in one night.
+fn paint_feeder(pen: Pen, at: Spot, opening: F64) {
+  (x, top) = (layout.middle_of(at.column), layout.floor_of(F64(at.row)))
+  brush.join_up(pen, List.filled_by(2 * at.row + 3, step => {
+    Point { x: x + 14.0 * scatter(step, at.column) - 7.0, y: top + half_cell * F64(step) }
+  }))
+
+  brush.stroke(pen, "#f2591b", 0.1 + 11.0 * opening)
+  brush.stroke(pen, "#ffd76a", 0.1 + 4.0 * opening)
+}
+
+fn paint_growing_lens(pen: Pen, swelling: Swelling, seconds: F64) {
+  injection = swelling.injection
+  (floor, thickness) = (layout.floor_of(F64(injection.at.row)), cell_size * swelling.growth)
+  for column in injection.first_column()..=injection.last_column() {
+    for level in 0..injection.lift(column) {
+      center = Point { x: layout.middle_of(column), y: floor - (F64(level) + 0.5) * thickness }
+      paint_melt(pen, center, thickness, 1.0, seconds)
     }
   }
 }

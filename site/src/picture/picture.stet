@@ -13,7 +13,7 @@ import ./water
 
 pub fn paint(pen: Pen, scene: Scene, seconds: F64) {
   fit_canvas(pen)
-  sky.paint(pen, seconds, 0.0)
+  sky.paint(pen, seconds, scene.dusk)
   rock.paint(pen, scene)
   magma.paint(pen, scene, seconds)
   water.paint_vein(pen, scene, seconds)

@@ -28,6 +28,8 @@ pub fn paint(pen: Pen, scene: Scene) {
   brush.fill(pen, "hsl(26 36% 35%)")
   pen.clip()
   for column in 0..scene.game.mountain.width() { paint_column(pen, scene, column) }
+  pen.fill_style = "rgb(18 16 58 / {(scene.dusk * 0.45).to_fixed(3)})"
+  pen.fill_rect(0, 0, layout.width, layout.height)
   pen.restore()
 }
 

@@ -3,13 +3,20 @@ import ../rules/boulders { Boulder }
 import ../rules/cell { Spot }
 import ../rules/game { Game }
 import ../rules/lens { Injection }
+import ./homecoming { Homecoming }
 import ./layout { Point }
 
 // `growth` goes from 0 to 1 as the lens fills.
 pub data Swelling { injection: Injection, growth: F64 }
 
 // While the mountain swells, `game` is still the one from before.
-pub data Scene { game: Game, swelling: Swelling? = none }
+pub data Scene {
+  game: Game,
+  swelling: Swelling? = none,
+  dusk: F64 = 0.0,
+  rolling: Map<Int, Point> = Map(),
+  homecoming: Homecoming? = none,
+}
 
 // How many cells the swelling has raised this one by, so far.
 fn Scene.rise(self, spot: Spot) -> F64 {
@@ -37,7 +44,8 @@ pub fn Scene.boulders(self) -> List<(Boulder, Point)> {
   for column, pile in @game.piles {
     ground = @game.mountain.columns[column].size
     for level, boulder in pile {
-      placed.push((boulder, @center_of(Spot { column, row: ground + level })))
+      at_rest = @center_of(Spot { column, row: ground + level })
+      placed.push((boulder, @rolling.get(boulder.id) else at_rest))
     }
   }
 

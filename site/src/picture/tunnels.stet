@@ -2,6 +2,7 @@
 import browser
 import math { pi }
 import ./brush { Pen }
+import ./homecoming { Homecoming }
 import ./layout { Point, cell_size, half_cell }
 import ./marmot
 import ./scene { Scene }
@@ -42,7 +43,7 @@ pub fn paint_rooms(pen: Pen, scene: Scene, seconds: F64) {
   for room in scene.game.rooms() {
     brush.placed(pen, scene.center_of(room), () => {
       match scene.game.mountain.feature(room.column, room.row) {
-        :pup => paint_pup(pen, seconds)
+        :pup if scene.homecoming is none => paint_pup(pen, -1.0, seconds)
         :larder => paint_larder(pen)
         :door => paint_door(pen, burrow.has(room))
         else => {}
@@ -50,13 +51,35 @@ pub fn paint_rooms(pen: Pen, scene: Scene, seconds: F64) {
     })
   }
 
-  brush.placed(pen, scene.center_of(scene.game.den()), () => marmot.paint(pen, seconds))
+  if scene.homecoming is some(family) {
+    paint_homecoming(pen, family, seconds)
+  } else {
+    den = scene.center_of(scene.game.den())
+    facing = if den.x > layout.width / 2.0 { -1.0 } else { 1.0 }
+    brush.placed(pen, den, () => marmot.paint(pen, facing, seconds))
+  }
 }
 
-fn paint_pup(pen: Pen, seconds: F64) {
+fn paint_homecoming(pen: Pen, family: Homecoming, seconds: F64) {
+  hop = Point {
+    y: if family.is_outside { -9.0 * (seconds * 5.0).sin().abs() } else { 0.0 },
+    x: 0.0,
+  }
+
+  if family.pup is some(pup) {
+    brush.placed(pen, pup.at, () => paint_pup(pen, pup.facing, seconds))
+  }
+
+  brush.placed(pen, family.marmot.at + hop, () => marmot.paint(pen, family.marmot.facing, seconds))
+  if family.is_outside {
+    brush.placed(pen, family.marmot.at, () => marmot.paint_whistle(pen, seconds))
+  }
+}
+
+fn paint_pup(pen: Pen, facing: F64, seconds: F64) {
   pen.translate(0, 3)
-  pen.scale(-0.72, 0.72)
-  marmot.paint(pen, seconds * 1.7)
+  pen.scale(0.72, 0.72)
+  marmot.paint(pen, facing, seconds * 1.7)
 }
 
 fn paint_larder(pen: Pen) {
