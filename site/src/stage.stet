@@ -2,6 +2,7 @@
 import browser
 import ./picture/layout { Point }
 import ./picture/picture
+import ./picture/preview
 import ./play
 import ./result { Result }
 import ./words
@@ -75,5 +76,10 @@ fn animate(canvas: HTMLCanvasElement) {
   loop {
     now = await Window.next_frame()
     picture.paint(pen, play.scene_now(), now / 1000.0)
+    match play.forecast {
+      some(:allowed(day)) => preview.paint_allowed(pen, day)
+      some(:refused(injection, _)) => preview.paint_refused(pen, injection)
+      none => {}
+    }
   }
 }

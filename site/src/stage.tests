@@ -1,6 +1,6 @@
 // These read the drawing back from the canvas, and compare it with the levels' sketches.
-import test_tabs { BrowserTab, wait }
-import ./helpers { color, inject, open_game }
+import test_tabs { BrowserTab, css, wait }
+import ./helpers { aim, color, inject, open_game }
 
 with test_tabs
 
@@ -67,4 +67,18 @@ test "after a day, the picture has the lens, the joined tunnel and the boulder i
   expect tunnels_in(tab, 3) == "##ooooo#################"
   expect is_boulder(tab, 15, 8) and not is_boulder(tab, 13, 11)
   expect is_sky(tab, 12, 12) and not is_sky(tab, 12, 11)
+}
+
+test "aiming outlines the lens, the lifted tunnel and the boulder's end, until the mouse leaves" {
+  tab = open_game()
+  cells = [(12, 0), (12, 1), (14, 1), (15, 1), (14, 2), (12, 5), (12, 6), (15, 8)]
+  plain = cells.map(((column, row)) => color(tab, column, row))
+  aim(tab, 12, 1)
+  wait(300ms)
+  is_marked = List.filled_by(cells.size, i => color(tab, cells[i].0, cells[i].1) != plain[i])
+  expect is_marked == [false, true, true, false, false, true, false, true]
+
+  tab.hover(css("h1"))
+  wait(300ms)
+  expect cells.map(((column, row)) => color(tab, column, row)) == plain
 }
