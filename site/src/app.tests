@@ -72,3 +72,36 @@ test "the result waits for the boulder, and never comes if the day is undone fir
   inject(tab, 12, 1)
   expect tab.is_visible("The marmot is home")
 }
+
+test "a lens that's too deep shears the tunnel" {
+  tab = open_game(mountain: 2)
+  expect goals(tab) == ["1/1", "0/1"]
+  aim(tab, 11, 0)
+  expect caption(tab) == "Blister in column 12, 8 deep: a tunnel shears, 1 boulder rolls."
+  inject(tab, 11, 0)
+  expect goals(tab) == ["0/1", "1/1"]
+}
+
+test "the chosen lens is the one that's spent, and a double click spends only one day" {
+  tab = open_game(mountain: 5)
+  expect lenses(tab) == ["Sill 8 cells", "Dome 9 cells"]
+  tab.click("Dome 9 cells")
+  click_cell(tab, 17, 1)
+  inject(tab, 17, 1)
+  expect lenses(tab) == ["Sill 8 cells", "Day 1 spent"]
+  expect tab.texts(css(".days")).map(text => text.lower_ascii()) == ["1 day of swelling left"]
+  inject(tab, 10, 2)
+  expect tab.is_visible("It took 2 days of swelling.")
+  tab.click("Undo")
+  expect lenses(tab) == ["Sill 8 cells", "Day 1 spent"]
+}
+
+test "leaving a mountain in the middle of its night brings nothing along" {
+  tab = open_game()
+  click_cell(tab, 12, 7)
+  tab.click("5. Two Breaks")
+  expect goals(tab) == ["0/1"]
+  wait(4s)
+  expect lenses(tab) == ["Sill 8 cells", "Dome 9 cells"] and tab.is_disabled("Undo")
+  expect tab.count(css(".result")) == 0
+}

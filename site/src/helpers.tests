@@ -1,9 +1,10 @@
 // Steps and questions that the page tests share.
 import test_tabs { BrowserTab, TestColor, css, open_tab, wait }
 
-pub fn open_game() -> BrowserTab {
+pub fn open_game(mountain: Int = 1) -> BrowserTab {
   tab = open_tab("/")
   tab.set_frame_rate(4)
+  tab.click(css(".peak", text: "{mountain}"))
   wait(300ms)
   tab
 }

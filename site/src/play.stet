@@ -3,17 +3,18 @@ import extra/undo
 import ./picture/homecoming { Homecoming }
 import ./picture/replay { Replay }
 import ./picture/scene { Scene }
+import ./progress
 import ./rules/cell { Spot }
 import ./rules/game { Day, Game }
 import ./rules/lens { Injection }
-import ./rules/levels
+import ./rules/levels { Level }
 import ./rules/mountain { Refusal }
 
 // What would happen if the player injected where they're aiming.
 pub type Forecast = allowed(Day) | refused(Injection, Refusal)
 
-pub var level = levels.all[0]
-pub var current = levels.all[0].start
+pub var level = first_unfinished(0) else levels.all[0]
+pub var current = @level.start
 pub var aim: Spot? = none
 
 // This is a position among the lenses that are left.
@@ -31,6 +32,12 @@ pub live outcome = @shown.outcome()
 pub live can_undo = @history.can_undo()
 pub live can_move = @outcome == :playing and @playing_out is none
 pub live forecast = if @can_move { look_ahead() } else { none }
+pub live next_level = first_unfinished(levels.all.find_where(it => it.name == @level.name) else 0)
+
+// The search wraps round, to find any mountain that was skipped.
+fn first_unfinished(from: Int) -> Level? {
+  (levels.all[from..] + levels.all[..from]).first_where(it => not progress.is_finished(it.name))
+}
 
 fn look_ahead() -> Forecast? {
   injection = Injection { lens: try @current.lenses.get(@chosen), at: try @aim }
@@ -58,6 +65,7 @@ pub fn inject() {
   before = copy @current
   @history.record(before)
   @current = day.game
+  if day.game.outcome() == :won { progress.finish(@level.name) }
   begin_day()
   play_out(Replay { before, day })
 }
@@ -83,6 +91,11 @@ pub fn scene_now() -> Scene {
 
 pub fn undo_day() {
   if @history.undo(edit @current) { begin_day() }
+}
+
+pub fn open(take wanted: Level) {
+  @level = wanted
+  start_over()
 }
 
 pub fn start_over() {

@@ -11,6 +11,11 @@ pub view Result() {
           <h2>"The marmot is home"</h2>
           <p>"It took {play.current.days_gone.with_noun("day", "days")} of swelling."</p>
         </div>
+        if play.next_level is some(next) {
+          <button class="primary" autofocus on.click={play.open(next)}>"Next mountain"</button>
+        } else {
+          <p>"You've finished every mountain!"</p>
+        }
       </div>
     }
     :lost(mishap) => {

@@ -30,7 +30,7 @@ pub view Stage() {
     ></canvas>
     <Result/>
     <div class="caption">
-      <p role="status" class.refused={play.forecast is some(:refused(_, _))}>{caption()}</p>
+      <p role="status" class.refused={play.forecast is some(:refused(_, _))}>{guidance()}</p>
       if not @is_hovering and play.forecast is some(:allowed(_)) {
         <button class="primary" on.click={play.inject()}>"Inject"</button>
       }
@@ -38,7 +38,7 @@ pub view Stage() {
   </div>
 }
 
-fn caption() -> Text {
+fn guidance() -> Text {
   match play.forecast {
     some(:allowed(day)) => words.forecast(play.current, day)
     some(:refused(_, reason)) => words.refusal(reason)

@@ -1,6 +1,6 @@
 // These read the drawing back from the canvas, and compare it with the levels' sketches.
 import test_tabs { BrowserTab, css, wait }
-import ./helpers { aim, color, inject, open_game }
+import ./helpers { aim, caption, color, goals, inject, open_game }
 
 with test_tabs
 
@@ -81,4 +81,15 @@ test "aiming outlines the lens, the lifted tunnel and the boulder's end, until t
   tab.hover(css("h1"))
   wait(300ms)
   expect cells.map(((column, row)) => color(tab, column, row)) == plain
+}
+
+fn is_water(tab: BrowserTab, column: Int, row: Int) -> Bool { color(tab, column, row).b > 240 }
+
+test "raising the ground over the spring moves it to the gentians' side" {
+  tab = open_game(mountain: 4)
+  expect is_water(tab, 8, 6) and not is_water(tab, 16, 6) and goals(tab) == ["1/1", "0/2"]
+  aim(tab, 8, 6)
+  expect caption(tab) == "Blister in column 9, 1 deep: the spring moves."
+  inject(tab, 8, 6)
+  expect is_water(tab, 16, 6) and not is_water(tab, 8, 6) and goals(tab) == ["1/1", "2/2"]
 }

@@ -1,0 +1,16 @@
+// Which mountains the player has finished. It's kept in the browser.
+import json { Json }
+import storage
+
+data Progress { finished: List<Text> = [] }
+Progress is Json
+
+live saved = storage.slot("progress", Progress {})
+
+pub fn is_finished(name: Str) -> Bool { @saved.value.finished.has(name) }
+
+pub fn finish(name: Str) {
+  @saved.change(it => {
+    if not it.finished.has(name) { it.finished.push(name) }
+  })
+}
