@@ -29,6 +29,9 @@ pub view Panel() {
       <button disabled={not play.can_undo} on.click={play.start_over()}>
         <Icon name={icons.rotate_ccw}/>"Restart"
       </button>
+      <button disabled={not play.can_move} on.click={play.give_hint()}>
+        <Icon name={icons.lightbulb}/>"Hint"
+      </button>
     </div>
   </aside>
 }

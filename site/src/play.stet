@@ -9,13 +9,17 @@ import ./rules/game { Day, Game }
 import ./rules/lens { Injection }
 import ./rules/levels { Level }
 import ./rules/mountain { Refusal }
+import ./rules/solver
 
 // What would happen if the player injected where they're aiming.
 pub type Forecast = allowed(Day) | refused(Injection, Refusal)
 
+pub type Hint = winning_move(Injection) | dead_end
+
 pub var level = first_unfinished(0) else levels.all[0]
 pub var current = @level.start
 pub var aim: Spot? = none
+pub var hint: Hint? = none
 
 // This is a position among the lenses that are left.
 pub var chosen = 0
@@ -58,6 +62,24 @@ pub fn nudge(across: Int, up: Int) {
 
 pub fn choose(position: Int) {
   if @can_move and position < @current.lenses.size { @chosen = position }
+}
+
+// A hint takes up the right lens and aims it, and leaves the injecting to the player.
+pub fn give_hint() {
+  if not @can_move { return }
+  next = if @current.days_gone == 0 {
+    some(@level.opening)
+  } else {
+    solver.solve(@current)?.first()
+  }
+
+  @aim = next?.at
+  if next is some(injection) {
+    @hint = :winning_move(injection)
+    @chosen = @current.lenses.find(injection.lens) else panic("a hint uses a lens that's left")
+  } else {
+    @hint = :dead_end
+  }
 }
 
 pub fn inject() {
@@ -109,5 +131,6 @@ fn begin_day() {
   @playing_out = none
   @scene_began = Clock.monotonic()
   @chosen = 0
+  @hint = none
   @aim = none
 }

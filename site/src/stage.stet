@@ -42,6 +42,7 @@ fn guidance() -> Text {
   match play.forecast {
     some(:allowed(day)) => words.forecast(play.current, day)
     some(:refused(_, reason)) => words.refusal(reason)
+    none if play.hint == :dead_end => "This mountain can't be finished from here. Undo a day."
     none if play.can_move => "Pick a spot in the rock, and inject magma there."
     none => ""
   }
@@ -81,5 +82,7 @@ fn animate(canvas: HTMLCanvasElement) {
       some(:refused(injection, _)) => preview.paint_refused(pen, injection)
       none => {}
     }
+
+    if play.hint is some(:winning_move(injection)) { preview.paint_hint(pen, injection) }
   }
 }

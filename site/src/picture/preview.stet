@@ -22,6 +22,14 @@ pub fn paint_refused(pen: Pen, injection: Injection) {
   brush.stroke(pen, "#ff7a6b", 5.0)
 }
 
+// The hint's outline stays where it is while the mouse makes its way there.
+pub fn paint_hint(pen: Pen, injection: Injection) {
+  trace_lens(pen, injection)
+  brush.stroke(pen, "white", 2.0)
+  center = layout.center_of(injection.at)
+  brush.dot(pen, "white", center.x, center.y, 7.0)
+}
+
 pub fn paint_allowed(pen: Pen, day: Day) {
   (injection, skyline) = (day.injection, Scene { game: day.game }.skyline())
   trace_lens(pen, injection)

@@ -1,0 +1,42 @@
+import test_tabs { BrowserTab, css, wait }
+import ./helpers { caption, open_game }
+
+with test_tabs
+
+fn follow_hints(tab: BrowserTab) {
+  for _ in 0..tab.count(css(".lens")) {
+    tab.click("Hint")
+    tab.click("Inject")
+    wait(6s)
+  }
+}
+
+test "the hints lead through every mountain, from the first to the last" {
+  set_time_limit(120s)
+  tab = open_game()
+  tab.set_frame_rate(1)
+  for number in 1..=12 {
+    follow_hints(tab)
+    expect tab.is_visible("The marmot is home") and tab.count(css(".peak.finished")) == number
+    if number < 12 { tab.click("Next mountain") }
+  }
+
+  expect tab.is_visible("You've finished every mountain!")
+}
+
+test "a hint says so when the game can no longer be won" {
+  tab = open_game(mountain: 5)
+  helpers.inject(tab, 3, 0)
+  tab.click("Hint")
+  expect caption(tab) == "This mountain can't be finished from here. Undo a day."
+  tab.click("Undo")
+  expect caption(tab) == "Pick a spot in the rock, and inject magma there."
+}
+
+test "a hint goes on from the player's own first day" {
+  tab = open_game(mountain: 5)
+  tab.click("Dome 9 cells")
+  helpers.inject(tab, 17, 0)
+  tab.click("Hint")
+  expect caption(tab) == "Sill in column 11, 8 deep: tunnels join."
+}
