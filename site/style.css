@@ -26,6 +26,7 @@ main {
 
 main > header { grid-area: header; display: flex; flex-wrap: wrap; align-items: center; gap: 0.5rem 1rem; margin: 0 }
 
+h2 { font-family: var(--font-heading) }
 h1 { margin: 0 auto 0 0; font-size: 1.8rem; color: var(--cream); white-space: nowrap }
 
 @media (max-width: 820px) {

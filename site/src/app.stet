@@ -1,10 +1,11 @@
 import widgets/tooltips { Tooltips }
+import ./keys
 import ./panel { Panel, Story }
 import ./stage { Stage }
 import ./trail { Trail }
 
 view Page() {
-  <main class="dark">
+  <main class="dark" on.keydown={keys.press(event)}>
     <header><h1>"The Swelling Mountain"</h1><Trail/></header>
     <Story/>
     <Stage/>

@@ -37,10 +37,13 @@ h3 {
 .goals b { margin-left: auto }
 .goals .met { color: var(--grass) }
 
+.extras { display: flex; flex-wrap: wrap; justify-content: space-between; gap: 0.5rem; margin: auto 0 3.8rem }
+
 @media (max-width: 820px) {
   .story h2 { font-size: 1.2rem }
   .story p { margin-top: 0.1rem; font-size: 0.9rem }
   aside { gap: 0.9rem; padding: 0 }
+  .extras { margin: 0 }
   .lens { min-height: 5rem }
   .lens svg { width: 2.4rem; margin-bottom: 0.2rem }
 }

@@ -1,5 +1,6 @@
 // Beside the mountain: its story, its goals, the lenses that are left and the buttons.
 import icons { Icon }
+import ./help { Help }
 import ./play
 import ./rules/game { Tally }
 import ./rules/lens { Lens }
@@ -33,6 +34,7 @@ pub view Panel() {
         <Icon name={icons.lightbulb}/>"Hint"
       </button>
     </div>
+    <div class="extras"><Help/></div>
   </aside>
 }
 

@@ -64,6 +64,10 @@ pub fn choose(position: Int) {
   if @can_move and position < @current.lenses.size { @chosen = position }
 }
 
+pub fn choose_next() {
+  if @can_move { @chosen = (@chosen + 1) % @current.lenses.size }
+}
+
 // A hint takes up the right lens and aims it, and leaves the injecting to the player.
 pub fn give_hint() {
   if not @can_move { return }
