@@ -105,3 +105,24 @@ test "leaving a mountain in the middle of its night brings nothing along" {
   expect lenses(tab) == ["Sill 8 cells", "Dome 9 cells"] and tab.is_disabled("Undo")
   expect tab.count(css(".result")) == 0
 }
+
+test "a boulder on the very top follows its arrow, even into the meadow" {
+  tab = open_game(mountain: 3)
+  aim(tab, 9, 6)
+  expect caption(tab) == "Dome in column 10, 3 deep: 2 boulders roll, the meadow is crushed."
+  inject(tab, 9, 6)
+  expect tab.is_visible("A boulder hit the meadow") and tab.is_visible("Meadow ruined")
+  tab.click("Take it back")
+  inject(tab, 8, 6)
+  expect goals(tab) == ["1/1", "2/2"] and tab.is_visible("Meadow unharmed")
+}
+
+test "a flood ends the game, although there's a day left" {
+  tab = open_game(mountain: 8)
+  aim(tab, 10, 3)
+  expect caption(tab).ends_with("the meadow floods.")
+  inject(tab, 10, 3)
+  expect tab.is_visible("The meadow is flooded") and tab.is_visible("Meadow ruined")
+  inject(tab, 5, 0)
+  expect lenses(tab) == ["Dome 9 cells", "Day 1 spent"] and tab.is_disabled("Hint")
+}

@@ -35,6 +35,7 @@ h3 {
 .goals { display: grid; gap: 0.4rem; margin: 0; padding: 0; list-style: none }
 .goals li { display: flex; align-items: center; gap: 0.6rem; margin: 0; padding: 0.6rem 0.8rem; border-radius: var(--radius); background: var(--slab) }
 .goals b { margin-left: auto }
+.goals .harmed { color: #ff9d8f }
 .goals .met { color: var(--grass) }
 
 .extras { display: flex; flex-wrap: wrap; justify-content: space-between; gap: 0.5rem; margin: auto 0 3.8rem }

@@ -21,6 +21,7 @@ pub view Panel() {
         <Goal label="Tunnels joined" tally={play.shown.rooms_joined()}/>
         <Goal label="Boulders in flagged hollows" tally={play.shown.boulders_safe()}/>
         <Goal label="Gentians watered" tally={play.shown.flowers_watered()}/>
+        <Meadow/>
       </ul>
     </div>
     <div class="tools">
@@ -48,6 +49,15 @@ view Goal(label: Str, tally: Tally) {
     }
     <span>"{label} "</span>
     <b>"{tally.done}/{tally.total}"</b>
+  </li>
+}
+
+view Meadow() {
+  is_harmed = play.outcome == :lost(:crushed) or play.outcome == :lost(:flooded)
+
+  <li class.met={not is_harmed} class.harmed={is_harmed}>
+    <Icon name={icons.flower_2}/>
+    if is_harmed { "Meadow ruined" } else { "Meadow unharmed" }
   </li>
 }
 

@@ -11,7 +11,7 @@ fn is_sky(tab: BrowserTab, column: Int, row: Int) -> Bool {
 
 test "each column is drawn to its height" {
   tab = open_game()
-  for (column, height) in [(5, 6), (6, 7), (11, 9), (18, 12), (23, 8)] {
+  for (column, height) in [(5, 6), (6, 7), (11, 9), (18, 12), (20, 11)] {
     expect is_sky(tab, column, height) and not is_sky(tab, column, height - 1)
   }
 }

@@ -32,15 +32,11 @@ pub fn paint_hint(pen: Pen, injection: Injection) {
 
 pub fn paint_allowed(pen: Pen, day: Day) {
   (injection, skyline) = (day.injection, Scene { game: day.game }.skyline())
+  shade_bulge(pen, injection, skyline)
   trace_lens(pen, injection)
   brush.fill(pen, "rgb(255 110 10 / 0.62)")
   brush.stroke(pen, "#ffd76a", 2.0)
-
-  lifted = day.game.mountain
-    .spots(feature => feature.is_tunnel)
-    .filter(spot => injection.lift(spot.column) > 0 and spot.row > injection.at.row)
-  tunnels.trace_passage(pen, lifted.map(layout.center_of), 14.5)
-  brush.fill(pen, "rgb(255 255 255 / 0.62)")
+  paint_lifted_tunnels(pen, day)
 
   rock.trace_skyline(
     pen,
@@ -53,6 +49,33 @@ pub fn paint_allowed(pen: Pen, day: Day) {
   }
 
   for roll in day.rolls { paint_trail(pen, roll) }
+}
+
+fn shade_bulge(pen: Pen, injection: Injection, skyline: [Point]) {
+  pen.begin_path()
+  for column in injection.first_column()..=injection.last_column() {
+    rise = cell_size * F64(injection.lift(column))
+    pen.rect(layout.left_of(column), skyline[column].y, cell_size, rise)
+  }
+
+  brush.fill(pen, "rgb(122 82 54 / 0.3)")
+}
+
+// A thread ties each tunnel's ghost to where it is today.
+fn paint_lifted_tunnels(pen: Pen, day: Day) {
+  injection = day.injection
+  lifted = day.game.mountain
+    .spots(feature => feature.is_tunnel)
+    .filter(spot => injection.lift(spot.column) > 0 and spot.row > injection.at.row)
+  pen.begin_path()
+  for spot in lifted {
+    (center, rise) = (layout.center_of(spot), cell_size * F64(injection.lift(spot.column)))
+    brush.segment(pen, center.x, center.y + 16.0, 0.0, rise - 16.0)
+  }
+
+  brush.stroke(pen, "rgb(255 255 255 / 0.8)", 2.0)
+  tunnels.trace_passage(pen, lifted.map(layout.center_of), 15.0)
+  brush.fill(pen, "rgb(255 255 255 / 0.7)")
 }
 
 fn trace_lens(pen: Pen, injection: Injection) {

@@ -3,6 +3,7 @@ import browser
 import math { tau }
 import ../rules/spring
 import ./brush { Pen, scatter }
+import ./layout
 import ./scene { Scene }
 
 pub fn paint(pen: Pen, scene: Scene, seconds: F64) {
@@ -11,12 +12,31 @@ pub fn paint(pen: Pen, scene: Scene, seconds: F64) {
     breeze = (seconds * 1.6 + F64(column) * 0.7).sin()
     brush.placed(pen, scene.surface(column), () => {
       match ground {
-        :bare => {}
+        :bare => if has_pine(scene, column) { paint_pine(pen, column, breeze) }
         :meadow => paint_meadow(pen, column, breeze)
-        :hollow => paint_flag(pen, breeze)
+        :hollow => paint_flag(pen, scene.game.piles[column].size, breeze)
         :flowers => paint_gentians(pen, water?.wets(column) else false, breeze)
       }
     })
+  }
+}
+
+// Pines keep to the edges of the picture, where they hide nothing that matters.
+fn has_pine(scene: Scene, column: Int) -> Bool {
+  min(column, scene.game.mountain.width() - 1 - column) < 3
+}
+
+fn paint_pine(pen: Pen, column: Int, breeze: F64) {
+  size = 0.7 + 0.45 * scatter(column, 9)
+  pen.scale(size, size)
+  pen.fill_style = "#4a3020"
+  pen.fill_rect(-2, -12, 4, 10)
+  for tier, color in ["#25583f", "#2e6b49", "#3a7f55"] {
+    (hem, reach) = (-10.0 - 12.0 * F64(tier), 16.0 - 3.5 * F64(tier))
+    pen.begin_path()
+    brush.segment(pen, -reach, hem, 2.0 * reach, 0.0)
+    pen.line_to(0.6 * breeze * F64(tier), hem - 24.0)
+    brush.fill(pen, color)
   }
 }
 
@@ -69,14 +89,17 @@ fn paint_gentians(pen: Pen, is_wet: Bool, breeze: F64) {
   }
 }
 
-fn paint_flag(pen: Pen, breeze: F64) {
+// The pole is always taller than the boulders at its foot.
+fn paint_flag(pen: Pen, boulders: Int, breeze: F64) {
+  extra = layout.cell_size * F64(max(boulders - 1, 0))
+  for x in [-7.0, 7.0, 0.0] { brush.oval(pen, "#e6dcc6", x, -3.0, 5.0, 3.2) }
   pen.begin_path()
-  brush.segment(pen, 0.0, -2.0, 0.0, -64.0)
+  brush.segment(pen, 0.0, -2.0, 0.0, -64.0 - extra)
   brush.stroke(pen, "#4a3020", 2.6)
+  pen.translate(0, -extra)
   pen.begin_path()
   pen.move_to(1, -67)
   pen.quadratic_curve_to(12, -64.0 - 3.0 * breeze, 25, -58.0 + 2.0 * breeze)
   pen.quadratic_curve_to(12, -53.0 - 3.0 * breeze, 1, -49)
   brush.fill(pen, "#e23b3b")
-  for x in [-7.0, 7.0, 0.0] { brush.oval(pen, "#e6dcc6", x, -3.0, 5.0, 3.2) }
 }

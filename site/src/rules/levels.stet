@@ -36,21 +36,21 @@ pub const all: List<Level> = [
   },
   Level {
     name: "A Light Touch",
-    advice: "Only what's above the magma rises. Tip the boulder, and leave the tunnel whole.",
+    advice: "Only what's above the magma rises. Tip the boulder toward the flag, and leave the tunnel whole.",
     start: Game.sketched(
       """
             ##
            ####
           ######   <
-         ####### ######
+         ####### ####
+        ##############
+        ###############
         ################
-        ##################
-        ###################
-        #####################D##
-        ###M....######........##
+        ####################D###
+        ###M....######.......###
         #######........#########
         ########################
-        --------u----------mmmmm
+        --------u-------mmmmmmmm
         """,
       [:blister],
     ),
@@ -58,24 +58,26 @@ pub const all: List<Level> = [
   },
   Level {
     name: "Mind the Arrows",
-    advice: "A boulder takes the steepest way down. If both ways are equal, its arrow decides.",
+    advice: "A boulder takes the steepest way down. Its arrow decides only when both ways are equal.",
     start: Game.sketched(
       """
-                   <<>
-                  ######
-              #  #######   #
-             ### ######## ###
-            ###################
+                        ##
+                       ####
+                ><    ######
+               ##### ########
+              ###### ##########
+             ###################
+            ####################
         #D######################
         #.######.........#######
         #........#######...M####
         ########################
         ########################
-        mmmm----u-----u---------
+        mmmm--------u-----------
         """,
-      [:blister],
+      [:dome],
     ),
-    opening: Injection { lens: :blister, at: Spot { column: 12, row: 8 } },
+    opening: Injection { lens: :dome, at: Spot { column: 8, row: 7 } },
   },
   Level {
     name: "The Wandering Spring",
