@@ -1,4 +1,4 @@
-// The mountains that were laid out by hand, in the order that they teach the rules.
+// The mountains, in the order that they teach the rules.
 //
 // In a sketch, # is rock, X is granite, and < and > are boulders. A tunnel is dots, with the
 // marmot M, her pup P, her larder L and her door D. A vein of water is ~, and its source is S. The
