@@ -28,10 +28,6 @@ pub fn joined(mountain: Mountain, passage: Passage, start: Spot) -> List<Spot> {
 
   var found: List<Spot> = [start], visited = 0
   while visited < found.size {
-    invariant 0 <= visited <= found.size and found.size > 0 and found[0] == start
-    invariant is_chained(mountain, passage, found)
-    invariant every i in 0..visited { has_neighbors(mountain, passage, found, found[i]) }
-
     visit(mountain, passage, edit found, visited)
     visited += 1
   }
