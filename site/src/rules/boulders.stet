@@ -56,25 +56,42 @@ pub fn settle(ground: [Int], edit piles: Piles) -> List<Roll> {
   claim piles.size == ground.size
   claim piles.sum(pile => pile.size) == (old piles).sum(pile => pile.size)
 
+  // Each roll obeys the rules, on the piles that the rolls before it have left.
+  claim are_lawful(ground, old piles, result)
+
+  // Each boulder ends where its rolls lead, and the others stay where they were.
+  claim piles == after_rolls(old piles, result)
+
+  // No boulder is lost or doubled, and none has its arrow turned.
+  claim every boulder: Boulder { copies(piles, boulder) == copies(old piles, boulder) }
+
   // No boulder is left above a drop.
-  claim every column, pile in piles {
-    every next, other in piles {
-      if pile.size > 0 and (next == column - 1 or next == column + 1) {
-        ground[next] + other.size >= ground[column] + pile.size - 1
-      }
-    }
-  }
+  claim is_settled(ground, piles)
 
   var rolls = List<Roll>()
   while first_to_roll(ground, piles) is some(start) {
-    boulder = piles[start].pop() else panic("only a column with a boulder can be first to roll")
-    tops = tops_of(ground, piles)
-    columns = path(tops, start, boulder.arrow)
-    piles[columns[columns.size - 1]].push(boulder)
-    rolls.push(Roll { boulder, path: columns.map(column => Spot { column, row: tops[column] }) })
+    invariant piles.size == ground.size
+    invariant are_lawful(ground, old piles, rolls) and piles == after_rolls(old piles, rolls)
+
+    rolls.push(roll_from(ground, edit piles, start))
   }
 
   rolls
+}
+
+fn roll_from(ground: [Int], edit piles: Piles, start: Int) -> Roll {
+  proved require is_next_to_roll(ground, piles, start)
+  claim is_lawful(ground, old piles, result)
+  claim piles == after_roll(old piles, result)
+  claim piles.size == ground.size
+  claim piles.sum(pile => pile.size) == (old piles).sum(pile => pile.size)
+  claim every boulder: Boulder { copies(piles, boulder) == copies(old piles, boulder) }
+
+  boulder = piles[start].pop() else panic("only a column with a boulder can be first to roll")
+  tops = tops_of(ground, piles)
+  columns = path(tops, start, boulder.arrow)
+  piles[columns[columns.size - 1]].push(boulder)
+  Roll { boulder, path: columns.map(column => Spot { column, row: tops[column] }) }
 }
 
 fn tops_of(ground: [Int], piles: Piles) -> List<Int> {
@@ -83,6 +100,10 @@ fn tops_of(ground: [Int], piles: Piles) -> List<Int> {
 
 // The lowest loose boulder goes first, so that it's out of the way of those behind it.
 fn first_to_roll(ground: [Int], piles: Piles) -> Int? {
+  proved require piles.size == ground.size
+  claim if result is some(column) { is_next_to_roll(ground, piles, column) }
+  claim if result is none { is_settled(ground, piles) }
+
   tops = tops_of(ground, piles)
   loose = List
     .filled_by(tops.size, column => column)
@@ -111,4 +132,83 @@ spec fn is_steepest_step(tops: [Int], arrow: Side, from: Int, to: Int) -> Bool {
       or other >= tops.size
       or tops[to] < tops[other]
       or (tops[to] == tops[other] and (to < from) == (arrow == :left)))
+}
+
+pub spec fn is_settled(ground: [Int], piles: Piles) -> Bool {
+  every column, pile in piles {
+    every next, other in piles {
+      if pile.size > 0 and (next == column - 1 or next == column + 1) {
+        ground[next] + other.size >= ground[column] + pile.size - 1
+      }
+    }
+  }
+}
+
+pub spec fn copies(piles: Piles, boulder: Boulder) -> Int {
+  piles.sum(pile => pile.count(it => it == boulder))
+}
+
+pub spec fn are_lawful(ground: [Int], piles: [[Boulder]], rolls: [Roll]) -> Bool {
+  last = rolls.last() else return true
+  earlier = rolls[..rolls.size - 1]
+  are_lawful(ground, piles, earlier) and is_lawful(ground, after_rolls(piles, earlier), last)
+}
+
+pub spec fn after_rolls(piles: [[Boulder]], rolls: [Roll]) -> [[Boulder]] {
+  last = rolls.last() else return piles
+  after_roll(after_rolls(piles, rolls[..rolls.size - 1]), last)
+}
+
+spec fn after_roll(piles: [[Boulder]], roll: Roll) -> [[Boulder]] {
+  (from, to) = (roll.path.first()?.column else -1, roll.path.last()?.column else -1)
+  if not (0 <= from < piles.size and 0 <= to < piles.size) { return piles }
+  rest = without_top(piles, from)
+  rest.with_item_at(to, rest[to] + [roll.boulder])
+}
+
+spec fn without_top(piles: [[Boulder]], column: Int) -> [[Boulder]] {
+  piles.with_item_at(column, piles[column][..max(piles[column].size - 1, 0)])
+}
+
+spec fn is_lawful(ground: [Int], piles: [[Boulder]], roll: Roll) -> Bool {
+  path = roll.path
+  path.size > 1
+    and is_next_to_roll(ground, piles, path[0].column)
+    and piles[path[0].column].last() == roll.boulder
+    and is_descent(surface(ground, without_top(piles, path[0].column)), roll.boulder.arrow, path)
+}
+
+spec fn surface(ground: [Int], piles: [[Boulder]]) -> [Int] {
+  range_list(0, ground.size).map(column => ground[column] + piles[column].size)
+}
+
+spec fn is_descent(tops: [Int], arrow: Side, path: [Spot]) -> Bool {
+  is_at_rest(tops, path[path.size - 1].column)
+    and (every spot in path {
+      0 <= spot.column < tops.size and spot.row == tops[spot.column]
+    })
+    and every i in 1..path.size {
+      is_steepest_step(tops, arrow, path[i - 1].column, path[i].column)
+    }
+}
+
+spec fn top(ground: [Int], piles: [[Boulder]], column: Int) -> Int {
+  ground[column] + piles[column].size
+}
+
+spec fn can_roll(ground: [Int], piles: [[Boulder]], column: Int) -> Bool {
+  if piles.size != ground.size or not (0 <= column < piles.size) { return false }
+  if piles[column].size == 0 { return false }
+  foot = top(ground, piles, column) - 1
+  (column > 0 and top(ground, piles, column - 1) < foot)
+    or (column < ground.size - 1 and top(ground, piles, column + 1) < foot)
+}
+
+spec fn is_next_to_roll(ground: [Int], piles: [[Boulder]], column: Int) -> Bool {
+  can_roll(ground, piles, column) and every other in 0..ground.size {
+    if can_roll(ground, piles, other) {
+      top(ground, piles, column) < top(ground, piles, other)
+        or (top(ground, piles, column) == top(ground, piles, other) and column <= other)
+    }
+  }
 }
