@@ -1,8 +1,8 @@
 // A game as it stands between two days: what the marmot needs, and whether she has it.
-import ./boulders { Piles, Roll }
+import ./boulders { Boulder, Piles, Roll, after_rolls, are_lawful, copies, is_settled }
 import ./cell { Spot }
 import ./lens { Injection, Lens }
-import ./mountain { Mountain }
+import ./mountain { Mountain, cell_count, fits, is_swollen }
 import ./passages
 import ./sketch
 import ./spring
@@ -47,6 +47,45 @@ pub fn Game.sketched(picture: Str, take lenses: List<Lens>) -> Game {
 // Fails with a Refusal if the lens can't go there.
 pub fn Game.play(self, injection: Injection) -> Day {
   require @lenses.has(injection.lens)
+  claim succeeds == fits(@mountain, injection)
+
+  // The day's mountain is the injected one.
+  claim if succeeds {
+    result.injection == injection
+      and is_swollen(@mountain, injection, @days_gone + 1, result.game.mountain)
+      and cell_count(result.game.mountain) == cell_count(@mountain) + injection.lens.cells
+  }
+
+  // The boulders roll by the rules on that mountain, and end at rest where their rolls lead.
+  claim if succeeds {
+    heights = result.game.mountain.heights()
+    are_lawful(heights, @piles, result.rolls)
+      and result.game.piles == after_rolls(@piles, result.rolls)
+      and is_settled(heights, result.game.piles)
+  }
+
+  // No boulder is lost or doubled, and none has its arrow turned.
+  claim if succeeds {
+    every boulder: Boulder {
+      copies(result.game.piles, boulder) == copies(@piles, boulder)
+    }
+  }
+
+  // The meadow is crushed once any roll has touched it, and only then.
+  claim if succeeds {
+    result.game.is_crushed
+      == (@is_crushed or any roll in result.rolls {
+        any spot in roll.path { @ground.get(spot.column) == :meadow }
+      })
+  }
+
+  // It costs one day and the lens that was used, and leaves the meadow and the goals where they
+  // are.
+  claim if succeeds {
+    result.game.days_gone == @days_gone + 1
+      and is_permutation(result.game.lenses + [injection.lens], @lenses)
+      and result.game.ground == @ground
+  }
 
   days_gone = @days_gone + 1
   mountain = @mountain.injected(injection, days_gone)

@@ -43,6 +43,14 @@ test "a day uses up only one of two equal lenses" {
 
 expect slope([:blister]).play(blister(3, 1)) fails Refusal.scorches_tunnel
 
+test "a boulder that's lifted to a peak rolls the way that its arrow points" {
+  (arrow, end) = each(("<", 0), (">", 4))
+  game = Game.sketched("  {arrow}  \n#####\n#####\n-----", [:blister])
+  day = game.play(blister(2, 0))
+  expect day.rolls.map(roll => roll.path.map(spot => spot.row)) == [[4, 3, 2]]
+  expect day.game.piles[end] == game.piles[2]
+}
+
 test "a boulder that crosses the meadow loses the game, even if it ends in a hollow" {
   game = Game.sketched(
     """

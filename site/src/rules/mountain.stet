@@ -10,7 +10,12 @@ pub data Mountain { columns: List<List<Cell>> }
 pub type Refusal = off_the_edge | would_erupt | too_high | splits_granite | scorches_tunnel
 
 pub fn Mountain.width(self) -> Int { @columns.size }
-pub fn Mountain.heights(self) -> List<Int> { @columns.map(cells => cells.size) }
+
+pub fn Mountain.heights(self) -> List<Int> {
+  claim result.size == @columns.size and every i, cells in @columns { result[i] == cells.size }
+
+  @columns.map(cells => cells.size)
+}
 
 // Returns none for the sky, and for anywhere outside the picture.
 pub fn Mountain.cell(self, column: Int, row: Int) -> Cell? {
@@ -100,14 +105,14 @@ fn Mountain.column_refusal(self, column: Int, row: Int, rise: Int) -> Refusal? {
   none
 }
 
-spec fn cell_count(mountain: Mountain) -> Int { mountain.columns.sum(cells => cells.size) }
+pub spec fn cell_count(mountain: Mountain) -> Int { mountain.columns.sum(cells => cells.size) }
 
 spec fn lift(injection: Injection, column: Int) -> Int {
   distance = max(column - injection.at.column, injection.at.column - column)
   max(0, min(injection.lens.peak, injection.lens.radius + 1 - distance))
 }
 
-spec fn is_swollen(before: Mountain, injection: Injection, day: Int, after: Mountain) -> Bool {
+pub spec fn is_swollen(before: Mountain, injection: Injection, day: Int, after: Mountain) -> Bool {
   floor = injection.at.row
   after.columns.size == before.columns.size and every column, cells in before.columns {
     if lift(injection, column) == 0 {
@@ -120,7 +125,7 @@ spec fn is_swollen(before: Mountain, injection: Injection, day: Int, after: Moun
   }
 }
 
-spec fn fits(mountain: Mountain, injection: Injection) -> Bool {
+pub spec fn fits(mountain: Mountain, injection: Injection) -> Bool {
   (middle, radius, row) = (injection.at.column, injection.lens.radius, injection.at.row)
   0 <= middle - radius
     and middle + radius < mountain.columns.size
