@@ -101,6 +101,8 @@ pub fn Game.play(self, injection: Injection) -> Day {
 }
 
 pub fn Game.den(self) -> Spot {
+  claim @mountain.feature(result.column, result.row) == :den
+
   @mountain.spots(feature => feature == :den).first() else panic("every mountain has a den")
 }
 
@@ -113,13 +115,14 @@ pub data Tally { done: Int, total: Int }
 pub fn Tally.is_complete(self) -> Bool { @done == @total }
 
 pub fn Game.rooms_joined(self) -> Tally {
+  claim result.is_complete() == are_rooms_joined(self)
+
   (burrow, rooms) = (@burrow(), @rooms())
   Tally { done: rooms.count(room => burrow.has(room)), total: rooms.size }
 }
 
 pub fn Game.boulders_safe(self) -> Tally {
-  claim result.is_complete()
-    == every column, pile in @piles { pile.is_empty() or @ground.get(column) == :hollow }
+  claim result.is_complete() == are_boulders_safe(self)
 
   var tally = Tally { done: 0, total: 0 }
   for column, pile in @piles {
@@ -131,6 +134,8 @@ pub fn Game.boulders_safe(self) -> Tally {
 }
 
 pub fn Game.flowers_watered(self) -> Tally {
+  claim result.is_complete() == are_flowers_watered(self)
+
   Tally {
     done: @wet_ground().count(it => it == :flowers),
     total: @ground.count(it => it == :flowers),
@@ -143,6 +148,15 @@ fn Game.wet_ground(self) -> List<Ground> {
 }
 
 pub fn Game.outcome(self) -> Outcome {
+  // A game is won exactly when it meets every goal and the meadow is unharmed.
+  claim (result == :won) == (meets_goals(self) and not @is_crushed and not is_flooded(self))
+
+  // A harmed meadow loses at once. Otherwise the game goes on for as long as there's a lens.
+  claim (result == :lost(:crushed)) == @is_crushed
+  claim (result == :lost(:flooded)) == (is_flooded(self) and not @is_crushed)
+  claim (result == :playing)
+    == (@lenses.size > 0 and not (meets_goals(self) or @is_crushed or is_flooded(self)))
+
   // No game is won while a boulder is on the meadow, or anywhere else but in a hollow.
   claim if result == :won {
     every column, pile in @piles { pile.is_empty() or @ground.get(column) == :hollow }
@@ -158,4 +172,31 @@ fn Game.is_solved(self) -> Bool {
   @boulders_safe().is_complete()
     and @flowers_watered().is_complete()
     and @rooms_joined().is_complete()
+}
+
+spec fn meets_goals(game: Game) -> Bool {
+  are_boulders_safe(game) and are_flowers_watered(game) and are_rooms_joined(game)
+}
+
+spec fn are_boulders_safe(game: Game) -> Bool {
+  every column, pile in game.piles { pile.is_empty() or game.ground.get(column) == :hollow }
+}
+
+spec fn are_rooms_joined(game: Game) -> Bool {
+  reach = passages.joined(game.mountain, :tunnel, game.den())
+  every spot: Spot {
+    if game.mountain.feature(spot.column, spot.row) is :pup | :larder | :door { reach.has(spot) }
+  }
+}
+
+spec fn are_flowers_watered(game: Game) -> Bool {
+  every column, ground in game.ground { ground != :flowers or is_wet(game, column) }
+}
+
+spec fn is_flooded(game: Game) -> Bool {
+  any column, ground in game.ground { ground == :meadow and is_wet(game, column) }
+}
+
+spec fn is_wet(game: Game, column: Int) -> Bool {
+  spring.find(game.mountain) is some(water) and water.first_wet <= column <= water.last_wet
 }

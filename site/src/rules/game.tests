@@ -83,3 +83,33 @@ test "water wins the game on the flowers, and loses it on the meadow" {
   (column, outcome) = each((6, Outcome.won), (2, Outcome.lost(:flooded)))
   expect game.play(Injection { lens: :dome, at: Spot { column, row: 2 } }).game.outcome() == outcome
 }
+
+// The marmot's den is in the middle, with a pup on one side and a door on the other.
+fn homestead(tunnels: Str, marks: Str) -> Game {
+  Game.sketched(
+    """
+      #>#>#
+      #####  #
+      ######S#
+      {tunnels}
+      {marks}
+      """,
+    [],
+  )
+}
+
+test "one goal that's only half met is enough to miss the win" {
+  expect homestead("P..M..D#", "-u-u-**-").outcome() == :won
+
+  half = Tally { done: 1, total: 2 }
+  stranded = homestead(each("P#.M..D#", "P..M.#D#"), "-u-u-**-")
+  expect stranded.rooms_joined() == half and stranded.outcome() == :lost(:out_of_days)
+  astray = homestead("P..M..D#", "-u---**-")
+  expect astray.boulders_safe() == half and astray.outcome() == :lost(:out_of_days)
+  thirsty = homestead("P..M..D#", "-u-u--**")
+  expect thirsty.flowers_watered() == half and thirsty.outcome() == :lost(:out_of_days)
+}
+
+test "a flood loses a game that meets every goal" {
+  expect homestead("P..M..D#", each("-u-u-m*-", "-u-u-*m-")).outcome() == :lost(:flooded)
+}

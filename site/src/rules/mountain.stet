@@ -27,11 +27,21 @@ pub fn Mountain.cell(self, column: Int, row: Int) -> Cell? {
 }
 
 pub fn Mountain.feature(self, column: Int, row: Int) -> Feature {
+  claim if 0 <= column < @columns.size and 0 <= row < @columns[column].size {
+    result == @columns[column][row].feature
+  } else {
+    result == :solid
+  }
+
   @cell(column, row)?.feature else :solid
 }
 
 // Returns the cells that have such a feature, from left to right.
 pub fn Mountain.spots(self, is_wanted: fn(Feature) -> Bool) -> List<Spot> {
+  claim every spot: Spot {
+    result.has(spot) == (@cell(spot.column, spot.row) is some(cell) and is_wanted(cell.feature))
+  }
+
   var found = List<Spot>()
   for column, cells in @columns {
     for row, cell in cells {
@@ -143,7 +153,7 @@ pub spec fn fits(mountain: Mountain, injection: Injection) -> Bool {
 spec fn has_tunnel(mountain: Mountain, column: Int, row: Int) -> Bool {
   0 <= column < mountain.columns.size
     and 0 <= row < mountain.columns[column].size
-    and mountain.columns[column][row].feature.is_tunnel
+    and mountain.columns[column][row].feature is :tunnel | :den | :pup | :larder | :door
 }
 
 spec fn touches_tunnel(mountain: Mountain, column: Int, row: Int) -> Bool {

@@ -5,6 +5,12 @@ import ./mountain { Mountain }
 pub type Passage = tunnel | vein
 
 pub fn is_open(mountain: Mountain, passage: Passage, spot: Spot) -> Bool {
+  claim result == match mountain.feature(spot.column, spot.row) {
+    :tunnel | :den | :pup | :larder | :door => passage == :tunnel
+    :vein | :source => passage == :vein
+    :solid => false
+  }
+
   feature = mountain.feature(spot.column, spot.row)
   match passage {
     :tunnel => feature.is_tunnel
