@@ -27,15 +27,15 @@ These hold for every mountain, in any call that returns.
   ends only where there's no step down. Once the boulders have settled there are as many as before,
   and none is left above a drop.
 - **Tunnels connect only where their cells share an edge,** and always do there. So do veins of water.
-- A spring comes up at the lowest ground over its vein, never runs uphill, and stops only at a rise
-  or at the picture's edge.
+- A spring comes up at the lowest ground over its vein. Of equally low places it takes the one
+  that's fewest columns from the source, and if two are as near, the left one. It never runs uphill,
+  and stops only at a rise or at the picture's edge.
 - No game is won while a boulder is outside a hollow.
 
 ## What's only tested
 
 - That a day puts those rules together, and that each boulder is moved along its path. The lowest
   rolls first, or the leftmost of equals, and one boulder is ground to the next.
-- That a tie between two places for a spring goes to the one nearer the source.
 - That a win also needs every room joined and every gentian watered, and that a boulder or water on
   the meadow loses at once, even if the boulder only rolls across.
 - That all twelve mountains can be won, and that the hints lead there. The hints' search skips

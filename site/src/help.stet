@@ -46,8 +46,9 @@ view Rules() {
     <dt>"Springs"</dt>
     <dd>
       "Water fills its vein from the round source, and comes up where the ground above is "
-      "lowest, or nearest the source in a tie. It runs both ways until the ground rises, and has "
-      "to reach the wilted gentians."
+      "lowest. In a tie it takes the place that's fewest columns from the source, and then the "
+      "one on the left. It runs both ways until the ground rises, and has to reach the wilted "
+      "gentians."
     </dd>
     <dt>"Meadow"</dt>
     <dd>"Keep boulders and water off the long grass by her door."</dd>

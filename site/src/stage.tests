@@ -93,3 +93,11 @@ test "raising the ground over the spring moves it to the gentians' side" {
   inject(tab, 8, 6)
   expect is_water(tab, 16, 6) and not is_water(tab, 8, 6) and goals(tab) == ["1/1", "2/2"]
 }
+
+test "a spring with two equal places keeps to the left one, as the help says" {
+  tab = open_game(mountain: 4)
+  inject(tab, 9, 6)
+  expect is_water(tab, 8, 7) and not is_water(tab, 16, 7) and goals(tab) == ["1/1", "0/2"]
+  tab.click("How to play")
+  expect tab.has_text(css(".rules"), "fewest columns from the source, and then the one on the left")
+}

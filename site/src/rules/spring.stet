@@ -3,42 +3,67 @@ import ./cell { Spot }
 import ./mountain { Mountain }
 import ./passages
 
-// `vein` has the cells that the source fills. The water leaves them at `outlet`, rises straight to
-// the surface, and covers the columns from `first_wet` to `last_wet`.
+// `vein` has the cells that the source fills, beginning with the source. The water leaves them at
+// `outlet`, rises straight to the surface, and covers the columns from `first_wet` to `last_wet`.
 pub data Spring { vein: List<Spot>, outlet: Spot, first_wet: Int, last_wet: Int }
 
 pub fn Spring.wets(self, column: Int) -> Bool { @first_wet <= column <= @last_wet }
 
 // Returns none for a mountain that has no source.
 pub fn find(mountain: Mountain) -> Spring? {
+  claim (result is none) == every spot: Spot { mountain.feature(spot.column, spot.row) != :source }
+  claim if result is some(water) {
+    is_fed(mountain, water.vein)
+      and is_outlet(mountain.heights(), water.vein, water.outlet)
+      and is_stream(mountain.heights(), water)
+  }
+
   source = try mountain.spots(feature => feature == :source).first()
   flow(passages.joined(mountain, :vein, source), mountain.heights())
 }
 
-// The water comes up where the ground over its vein is lowest, and nearest the source if that's a
-// tie. From there it runs both ways, until the ground rises.
 fn flow(take vein: List<Spot>, heights: [Int]) -> Spring {
   require every spot in vein { 0 <= spot.column < heights.size }
-  claim result.vein.has(result.outlet)
-  claim 0 <= result.first_wet <= result.outlet.column <= result.last_wet < heights.size
-  claim every spot in result.vein { heights[result.outlet.column] <= heights[spot.column] }
+  claim result.vein == vein and is_outlet(heights, vein, result.outlet)
+  claim is_stream(heights, result)
 
-  // It never runs uphill, and only a rise or the picture's edge stops it.
-  claim every column in result.first_wet..result.outlet.column {
-    heights[column] <= heights[column + 1]
-  }
-
-  claim every column in result.outlet.column..result.last_wet {
-    heights[column] >= heights[column + 1]
-  }
-
-  claim result.first_wet == 0 or heights[result.first_wet - 1] > heights[result.first_wet]
-  claim result.last_wet == heights.size - 1
-    or heights[result.last_wet + 1] > heights[result.last_wet]
-
-  outlet = vein.min_by(spot => heights[spot.column]) else panic("a vein includes its source")
+  outlet = vein.min_by(
+    spot => (heights[spot.column], (spot.column - vein[0].column).abs(), spot.column)
+  ) else panic("a vein includes its source")
   var first = outlet.column, last = outlet.column
   while first > 0 and heights[first - 1] <= heights[first] { first -= 1 }
   while last < heights.size - 1 and heights[last + 1] <= heights[last] { last += 1 }
   Spring { vein, outlet, first_wet: first, last_wet: last }
+}
+
+// The water fills all that's joined to a source, and nothing else.
+spec fn is_fed(mountain: Mountain, vein: [Spot]) -> Bool {
+  source = vein.first() else return false
+  mountain.feature(source.column, source.row) == :source
+    and vein == passages.joined(mountain, :vein, source)
+}
+
+// It comes up where the ground over its vein is lowest. Of equally low places it takes the one
+// that's fewest columns from the source, and if two are as near, the left one.
+spec fn is_outlet(heights: [Int], vein: [Spot], outlet: Spot) -> Bool {
+  (every spot in vein { 0 <= spot.column < heights.size })
+    and vein.has(outlet)
+    and every spot in vein {
+      (here, there) = (heights[outlet.column], heights[spot.column])
+      (near, far) = (columns_apart(outlet, vein[0]), columns_apart(spot, vein[0]))
+      here < there
+        or (here == there and (near < far or (near == far and outlet.column <= spot.column)))
+    }
+}
+
+spec fn columns_apart(a: Spot, b: Spot) -> Int { max(a.column - b.column, b.column - a.column) }
+
+// It runs both ways and never uphill, and only a rise or the picture's edge stops it.
+spec fn is_stream(heights: [Int], water: Spring) -> Bool {
+  (first, mouth, last) = (water.first_wet, water.outlet.column, water.last_wet)
+  0 <= first <= mouth <= last < heights.size
+    and (every column in first..mouth { heights[column] <= heights[column + 1] })
+    and (every column in mouth..last { heights[column] >= heights[column + 1] })
+    and (first == 0 or heights[first - 1] > heights[first])
+    and (last == heights.size - 1 or heights[last + 1] > heights[last])
 }
