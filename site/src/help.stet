@@ -52,5 +52,11 @@ view Rules() {
     </dd>
     <dt>"Meadow"</dt>
     <dd>"Keep boulders and water off the long grass by her door."</dd>
+    <dt>"Forecast"</dt>
+    <dd>
+      "While you aim, the line under the picture says whether any tunnels or veins would join or "
+      "shear, how many boulders would roll, and what would happen to the spring, the gentians and "
+      "the meadow."
+    </dd>
   </dl>
 }

@@ -89,7 +89,7 @@ test "raising the ground over the spring moves it to the gentians' side" {
   tab = open_game(mountain: 4)
   expect is_water(tab, 8, 6) and not is_water(tab, 16, 6) and goals(tab) == ["1/1", "0/2"]
   aim(tab, 8, 6)
-  expect caption(tab) == "Blister in column 9, 1 deep: the spring moves."
+  expect caption(tab) == "Blister in column 9, 1 deep: the spring moves, gentians get water."
   inject(tab, 8, 6)
   expect is_water(tab, 16, 6) and not is_water(tab, 8, 6) and goals(tab) == ["1/1", "2/2"]
 }
@@ -100,4 +100,16 @@ test "a spring with two equal places keeps to the left one, as the help says" {
   expect is_water(tab, 8, 7) and not is_water(tab, 16, 7) and goals(tab) == ["1/1", "0/2"]
   tab.click("How to play")
   expect tab.has_text(css(".rules"), "fewest columns from the source, and then the one on the left")
+}
+
+test "a long forecast doesn't move the picture from under the pointer" {
+  tab = open_game(mountain: 8)
+  tab.resize(each(390, 900, 1280), 800)
+  wait(300ms)
+  canvas = tab.bounding_box(css("canvas"))
+  aim(tab, 15, 0)
+  expect caption(tab)
+    == "Blister in column 16, 10 deep: tunnels join, a tunnel shears, veins join, "
+      + "a vein shears, the spring moves, the meadow floods."
+  expect tab.bounding_box(css("canvas")) == canvas and not tab.overflows_horizontally(css("html"))
 }

@@ -1,7 +1,7 @@
 // The sentences that tell the player what a move would do, and what went wrong.
+import ./rules/changes { Changes }
 import ./rules/game { Day, Game, Mishap }
 import ./rules/mountain { Refusal }
-import ./rules/spring
 
 pub table refusal(reason: Refusal) -> Str {
   :off_the_edge    => "The whole lens has to fit inside the picture."
@@ -23,22 +23,23 @@ pub fn forecast(before: Game, day: Day) -> Text {
   "{day.injection.lens.title} in column {at.column + 1}, {depth} deep: {effects(before, day).join(", ")}."
 }
 
+// "The ground rises" is only said when there's nothing else to say.
 fn effects(before: Game, day: Day) -> List<Text> {
+  (changes, outcome) = (Changes(before, day), day.game.outcome())
   var found = List<Text>()
-  gain = day.game.burrow().size - before.burrow().size
-  if gain > 0 { found.push("tunnels join") }
-  if gain < 0 { found.push("a tunnel shears") }
-
-  rolling = Set.of(day.rolls.map(roll => roll.boulder.id)).size
-  if rolling > 0 {
-    found.push(rolling.with_noun("boulder rolls", "boulders roll"))
+  if changes.tunnels.joins { found.push("tunnels join") }
+  if changes.tunnels.shears { found.push("a tunnel shears") }
+  if changes.boulders_rolling > 0 {
+    found.push(changes.boulders_rolling.with_noun("boulder rolls", "boulders roll"))
   }
 
-  if spring_column(before) != spring_column(day.game) { found.push("the spring moves") }
-  if day.game.outcome() == :lost(:crushed) { found.push("the meadow is crushed") }
-  if day.game.outcome() == :lost(:flooded) { found.push("the meadow floods") }
+  if changes.veins.joins { found.push("veins join") }
+  if changes.veins.shears { found.push("a vein shears") }
+  if changes.spring_moves { found.push("the spring moves") }
+  if changes.waters_flowers { found.push("gentians get water") }
+  if changes.dries_flowers { found.push("gentians dry out") }
+  if outcome == :lost(:crushed) { found.push("the meadow is crushed") }
+  if outcome == :lost(:flooded) { found.push("the meadow floods") }
   if found.is_empty() { found.push("the ground rises") }
   found
 }
-
-fn spring_column(game: Game) -> Int? { spring.find(game.mountain)?.outlet.column }

@@ -197,6 +197,6 @@ spec fn is_flooded(game: Game) -> Bool {
   any column, ground in game.ground { ground == :meadow and is_wet(game, column) }
 }
 
-spec fn is_wet(game: Game, column: Int) -> Bool {
+pub spec fn is_wet(game: Game, column: Int) -> Bool {
   spring.find(game.mountain) is some(water) and water.first_wet <= column <= water.last_wet
 }
