@@ -1,16 +1,23 @@
-// This tries every cell, and takes no short cuts.
-fn can_win(game: Game) -> Bool {
-  if game.outcome() != :playing { return game.outcome() == :won }
-  for lens in game.lenses {
+import ./game { Day }
+import ./levels
+
+// Every day that could come next. This tries every cell, and takes no short cuts.
+fn every_day(game: Game) -> List<Day> {
+  var days = List<Day>()
+  for lens in Set.of(game.lenses) {
     for column, cells in game.mountain.columns {
       for row in 0..cells.size {
-        day = game.play(Injection { lens, at: Spot { column, row } }) catch _ { continue }
-        if can_win(day.game) { return true }
+        days.push(game.play(Injection { lens, at: Spot { column, row } }) catch _ { continue })
       }
     }
   }
 
-  false
+  days
+}
+
+fn can_win(game: Game) -> Bool {
+  if game.outcome() != :playing { return game.outcome() == :won }
+  every_day(game).any(day => can_win(day.game))
 }
 
 fn valley() -> Game {
@@ -47,4 +54,42 @@ test "a solution wins when it's played" {
   var game = valley()
   for injection in solve(game) else [] { game = game.play(injection).game }
   expect game.outcome() == :won
+}
+
+// The solver finds a win exactly when there is one, and what it finds does win.
+fn is_right_about(start: Game) -> Bool {
+  moves = solve(start) else return not can_win(start)
+  var game = start
+  for injection in moves {
+    if game.outcome() != :playing { return false }
+    game = game.play(injection).game
+  }
+
+  game.outcome() == :won
+}
+
+test "on each mountain of one or two days, the solver is right after every first day" {
+  set_time_limit(120s)
+  start = levels.all[each(0..8)].start
+  expect start.lenses.size <= 2 and is_right_about(start)
+  for day in every_day(start) { expect is_right_about(day.game) }
+}
+
+test "on each mountain of three days, the solver is right after its opening and every second day" {
+  set_time_limit(120s)
+  level = levels.all[each(8..levels.all.size)]
+  second = level.start.play(level.opening).game
+  expect is_right_about(second)
+  for day in every_day(second) { expect is_right_about(day.game) }
+}
+
+type LongLevel = Int where 8 <= it < 12
+
+test "on each mountain of three days, the solver is right after any first day" (
+  level: LongLevel,
+  pick: u16,
+) {
+  set_time_limit(120s)
+  days = every_day(levels.all[level].start)
+  expect is_right_about(days[pick % days.size].game)
 }
