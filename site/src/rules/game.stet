@@ -2,7 +2,7 @@
 import ./boulders { Boulder, Piles, Roll, after_rolls, are_lawful, copies, is_settled }
 import ./cell { Spot }
 import ./lens { Injection, Lens }
-import ./mountain { Mountain, cell_count, fits, is_swollen }
+import ./mountain { Mountain, cell_count, fits, is_first, is_swollen }
 import ./passages
 import ./sketch
 import ./spring
@@ -101,7 +101,7 @@ pub fn Game.play(self, injection: Injection) -> Day {
 }
 
 pub fn Game.den(self) -> Spot {
-  claim @mountain.feature(result.column, result.row) == :den
+  claim is_first(@mountain, :den, result)
 
   @mountain.spots(feature => feature == :den).first() else panic("every mountain has a den")
 }
@@ -183,9 +183,15 @@ spec fn are_boulders_safe(game: Game) -> Bool {
 }
 
 spec fn are_rooms_joined(game: Game) -> Bool {
-  reach = passages.joined(game.mountain, :tunnel, game.den())
-  every spot: Spot {
-    if game.mountain.feature(spot.column, spot.row) is :pup | :larder | :door { reach.has(spot) }
+  every den: Spot {
+    if is_first(game.mountain, :den, den) {
+      reach = passages.joined(game.mountain, :tunnel, den)
+      every spot: Spot {
+        if game.mountain.feature(spot.column, spot.row) is :pup | :larder | :door {
+          reach.has(spot)
+        }
+      }
+    }
   }
 }
 

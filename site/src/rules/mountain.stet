@@ -42,6 +42,8 @@ pub fn Mountain.spots(self, is_wanted: fn(Feature) -> Bool) -> List<Spot> {
     result.has(spot) == (@cell(spot.column, spot.row) is some(cell) and is_wanted(cell.feature))
   }
 
+  claim every spot in result { is_no_later(result[0], spot) }
+
   var found = List<Spot>()
   for column, cells in @columns {
     for row, cell in cells {
@@ -113,6 +115,17 @@ fn Mountain.column_refusal(self, column: Int, row: Int, rise: Int) -> Refusal? {
   if @columns[column][row].rock == :granite { return :splits_granite }
   if height + rise > max_height { return :too_high }
   none
+}
+
+// True of the leftmost cell that has the feature, or the lowest of those.
+pub spec fn is_first(mountain: Mountain, feature: Feature, first: Spot) -> Bool {
+  mountain.feature(first.column, first.row) == feature and every spot: Spot {
+    if mountain.feature(spot.column, spot.row) == feature { is_no_later(first, spot) }
+  }
+}
+
+spec fn is_no_later(a: Spot, b: Spot) -> Bool {
+  a.column < b.column or (a.column == b.column and a.row <= b.row)
 }
 
 pub spec fn cell_count(mountain: Mountain) -> Int { mountain.columns.sum(cells => cells.size) }

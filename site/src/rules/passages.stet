@@ -75,14 +75,14 @@ spec fn is_beside(a: Spot, b: Spot) -> Bool {
     or (a.column == b.column and (a.row == b.row - 1 or a.row == b.row + 1))
 }
 
-spec fn is_chained(mountain: Mountain, passage: Passage, spots: [Spot]) -> Bool {
+pub spec fn is_chained(mountain: Mountain, passage: Passage, spots: [Spot]) -> Bool {
   every later in 1..spots.size {
     is_open(mountain, passage, spots[later])
       and any earlier in 0..later { is_beside(spots[earlier], spots[later]) }
   }
 }
 
-spec fn has_neighbors(mountain: Mountain, passage: Passage, spots: [Spot], spot: Spot) -> Bool {
+pub spec fn has_neighbors(mountain: Mountain, passage: Passage, spots: [Spot], spot: Spot) -> Bool {
   every next: Spot {
     if is_beside(spot, next) and is_open(mountain, passage, next) { spots.has(next) }
   }

@@ -1,6 +1,6 @@
 // Where a mountain's water comes up, and where it runs.
 import ./cell { Spot }
-import ./mountain { Mountain }
+import ./mountain { Mountain, is_first }
 import ./passages
 
 // `vein` has the cells that the source fills, beginning with the source. The water leaves them at
@@ -39,8 +39,7 @@ fn flow(take vein: List<Spot>, heights: [Int]) -> Spring {
 // The water fills all that's joined to a source, and nothing else.
 spec fn is_fed(mountain: Mountain, vein: [Spot]) -> Bool {
   source = vein.first() else return false
-  mountain.feature(source.column, source.row) == :source
-    and vein == passages.joined(mountain, :vein, source)
+  is_first(mountain, :source, source) and vein == passages.joined(mountain, :vein, source)
 }
 
 // It comes up where the ground over its vein is lowest. Of equally low places it takes the one
