@@ -1,34 +1,68 @@
 // Searches for a way to win. The hints and the tests of the levels both rely on it.
 import ./cell { Spot }
-import ./game { Game }
+import ./game { Day, Game, Outcome }
 import ./lens { Injection, Lens }
-import ./mountain { Mountain }
+import ./likeness { play_alike }
+import ./mountain { Mountain, fits, is_swollen, max_height }
+
+part proofs/solver
 
 // Returns the injections that win the game, or none if it can't be won from here.
 pub fn solve(game: Game) -> List<Injection>? {
+  claim if result is some(moves) { wins(game, moves) }
+
+  // It gives up only if no moves win, at any depths, including those that it skipped.
+  claim if result is none {
+    every moves: List<Injection> { not wins(game, moves) }
+  }
+
+  // The induction needs the same of every game that differs only in its colors.
+  claim if result is none { is_hopeless(game) }
+
   match game.outcome() {
     :won => return []
-    :lost(_) => return none
+    :lost(_) => {
+      proof lost_is_hopeless(game)
+      return none
+    }
     :playing => {}
   }
 
-  for injection in choices(game) {
+  options = choices(game)
+  for at, injection in options {
+    invariant every tried in options[..at] { is_dead_end(game, tried) }
+
     day = game.play(injection) catch _ { panic("a choice is never refused") }
     if solve(day.game) is some(rest) { return [injection] + rest }
   }
 
+  proof dead_ends_are_hopeless(game)
   none
 }
 
 // The injections that are allowed, with just one from each run of depths that all play alike.
 pub fn choices(game: Game) -> List<Injection> {
+  claim every injection: Injection {
+    result.has(injection) == (game.lenses.has(injection.lens) and is_kept(game.mountain, injection))
+  }
+
+  Lens.all.filter(lens => game.lenses.has(lens)).flat_map(lens => choices_of(game.mountain, lens))
+}
+
+fn choices_of(mountain: Mountain, lens: Lens) -> List<Injection> {
+  claim every injection: Injection {
+    result.has(injection) == (injection.lens == lens and is_kept(mountain, injection))
+  }
+
   var found = List<Injection>()
-  for lens in Lens.all.filter(lens => game.lenses.has(lens)) {
-    for column, cells in game.mountain.columns {
-      for row in 0..cells.size {
-        injection = Injection { lens, at: Spot { column, row } }
-        if is_choice(game.mountain, injection) { found.push(injection) }
-      }
+  for column, cells in mountain.columns {
+    invariant lists_up_to(mountain, lens, found, column, 0)
+
+    for row in 0..cells.size {
+      invariant lists_up_to(mountain, lens, found, column, row)
+
+      injection = Injection { lens, at: Spot { column, row } }
+      if is_choice(mountain, injection) { found.push(injection) }
     }
   }
 
@@ -38,12 +72,32 @@ pub fn choices(game: Game) -> List<Injection> {
 // Magma plays like any other plain rock. So if a lens also fits one row up, and lifts nothing but
 // plain rock in between, the two leave mountains that differ only in their colors.
 fn is_choice(mountain: Mountain, injection: Injection) -> Bool {
+  claim result == is_kept(mountain, injection)
+
   if mountain.refusal(injection) is not none { return false }
   row = injection.at.row
   for column in injection.first_column()..=injection.last_column() {
     if mountain.feature(column, row) != :solid { return true }
   }
 
-  higher = Injection { ..injection, at: Spot { ..injection.at, row: row + 1 } }
-  mountain.refusal(higher) is not none
+  mountain.refusal(one_higher(injection)) is not none
+}
+
+fn one_higher(injection: Injection) -> Injection {
+  Injection { ..injection, at: Spot { ..injection.at, row: injection.at.row + 1 } }
+}
+
+// To a proof, these two return none if their call panics or never ends.
+fn standing(game: Game) -> Outcome? { game.outcome() }
+
+fn next_day(game: Game, injection: Injection) -> Day? {
+  if not game.lenses.has(injection.lens) { return none }
+  game.play(injection) catch _ { return none }
+}
+
+// True if a player could make these moves, one a day, and would have won after the last.
+spec fn wins(game: Game, moves: [Injection]) -> Bool {
+  first = moves.first() else return standing(game) == :won
+  day = next_day(game, first) else return false
+  standing(game) == :playing and wins(day.game, moves[1..])
 }
