@@ -1,8 +1,17 @@
 // Reads things back from the canvas, for the tests that compare the picture with the game.
 import test_tabs { BrowserTab, TestColor, css, wait }
-import ./helpers { open_game }
+import ./helpers { aim, open_game }
 import ./rules/boulders { Side }
 import ./rules/cell { Spot }
+import ./rules/game { Game }
+import ./rules/lens { Injection }
+import ./rules/spring
+
+pub const white = (255, 255, 255)
+pub const lit = (255, 233, 184)
+pub const unlit = (26, 17, 20)
+const full = (47, 168, 245)
+const dry = (111, 130, 150)
 
 // At this size a cell is 40 pixels, so that thin lines fall on whole pixels.
 pub fn open_full_size(mountain: Int) -> BrowserTab {
@@ -20,11 +29,93 @@ pub fn probe(tab: BrowserTab, spot: Spot, right: Int, up: Int) -> (Int, Int, Int
   (seen.r, seen.g, seen.b)
 }
 
-pub const white = (255, 255, 255)
-
 // Returns none if there's no boulder. An arrow has a shaft, and a barb on each side of its point.
 pub fn arrow_at(tab: BrowserTab, spot: Spot) -> Side? {
   if probe(tab, spot, 0, 0) != white { return none }
   barbs = [-4, 3].map(right => [-5, 6].count(up => probe(tab, spot, right, up) == white))
   if barbs == [2, 0] { :left } else if barbs == [0, 2] { :right } else { none }
+}
+
+// Every cell of the rock, from left to right.
+pub fn cells_of(game: Game) -> List<Spot> { game.mountain.spots(_ => true) }
+
+// The first cell of sky over a column.
+pub fn above(game: Game, column: Int) -> Spot {
+  Spot { column, row: game.mountain.columns[column].size }
+}
+
+pub fn columns_where(is_wanted: fn(Int) -> Bool) -> List<Int> {
+  List.filled_by(24, column => column).filter(is_wanted)
+}
+
+pub fn wet_columns(game: Game) -> List<Int> {
+  water = spring.find(game.mountain) else return []
+  columns_where(column => water.wets(column))
+}
+
+fn expect_tunnels(tab: BrowserTab, game: Game) {
+  (burrow, tunnels) = (game.burrow(), game.mountain.spots(feature => feature.is_tunnel))
+  for spot in cells_of(game) {
+    seen = probe(tab, spot, 13, 0)
+    expect (seen == lit, seen == unlit)
+      == (burrow.has(spot), tunnels.has(spot) and not burrow.has(spot))
+  }
+
+  // There's a way through each edge that two cells share, and none through any other, or a corner.
+  for spot in tunnels {
+    for (right, up) in [(1, 0), (0, 1), (1, 1), (1, -1)] {
+      next = Spot { column: spot.column + right, row: spot.row + up }
+      if next.row >= game.mountain.columns[next.column].size { continue }
+      is_through = [lit, unlit].has(probe(tab, spot, 20 * right, 20 * up))
+      expect is_through == (tunnels.has(next) and right * up == 0)
+    }
+  }
+}
+
+fn expect_water(tab: BrowserTab, game: Game) {
+  vein = spring.find(game.mountain)?.vein else []
+  for spot in game.mountain.spots(feature => feature == :vein) {
+    expect probe(tab, spot, 7, 0) == if vein.has(spot) { full } else { dry }
+  }
+
+  expect columns_where(column => probe(tab, above(game, column), -5, -23) == full)
+    == wet_columns(game)
+}
+
+fn is_flagged(tab: BrowserTab, game: Game, column: Int) -> Bool {
+  probe(tab, above(game, column), 8, 38 + 40 * max(game.piles[column].size - 1, 0)) == (226, 59, 59)
+}
+
+// True if the color shows anywhere across the cell, at that height above its middle.
+fn shows(tab: BrowserTab, spot: Spot, up: Int, color: (Int, Int, Int)) -> Bool {
+  for right in -16..=16 {
+    if probe(tab, spot, right, up) == color { return true }
+  }
+
+  false
+}
+
+fn expect_surface(tab: BrowserTab, game: Game) {
+  for column, ground in game.ground {
+    spot = above(game, column)
+    expect is_flagged(tab, game, column) == (ground == :hollow)
+    for level in 0..=game.piles[column].size {
+      expect arrow_at(tab, Spot { column, row: spot.row + level })
+        == game.piles[column].get(level)?.arrow
+    }
+
+    if ground == :flowers {
+      expect shows(tab, spot, 4, (61, 59, 224)) == wet_columns(game).has(column)
+    }
+
+    has_door = game.mountain.feature(column, spot.row - 1) == :door
+    if ground == :meadow and not has_door { expect shows(tab, spot, -12, (124, 201, 78)) }
+  }
+}
+
+// Compares the tunnels, the water and all that stands on the ground with the game.
+pub fn expect_picture(tab: BrowserTab, game: Game) {
+  expect_tunnels(tab, game)
+  expect_water(tab, game)
+  expect_surface(tab, game)
 }

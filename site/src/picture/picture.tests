@@ -1,0 +1,23 @@
+// This reads each mountain's whole picture back, and compares it with the game.
+import test_tabs
+import ../pixels { cells_of, expect_picture, lit, open_full_size, probe, unlit }
+import ../rules/levels
+
+with test_tabs
+
+fn is_pink(color: (Int, Int, Int)) -> Bool { color.0 > color.2 > color.1 + 10 }
+
+test "every mountain is drawn as it stands" {
+  set_time_limit(120s)
+  index = each(0..levels.all.size)
+  (tab, start) = (open_full_size(index + 1), levels.all[index].start)
+  expect_picture(tab, start)
+  for spot in cells_of(start) {
+    is_granite = start.mountain.cell(spot.column, spot.row)?.rock == :granite
+    expect is_pink(probe(tab, spot, 0, -15)) == is_granite
+  }
+
+  for room in start.mountain.spots(feature => feature is :pup | :larder) {
+    expect not [lit, unlit].has(probe(tab, room, 0, -5))
+  }
+}
