@@ -78,8 +78,15 @@ fn expect_water(tab: BrowserTab, game: Game) {
     expect probe(tab, spot, 7, 0) == if vein.has(spot) { full } else { dry }
   }
 
-  expect columns_where(column => probe(tab, above(game, column), -5, -23) == full)
-    == wet_columns(game)
+  wet = wet_columns(game)
+  for column in columns_where(column => not has_door(game, column)) {
+    expect (probe(tab, above(game, column), -5, -23) == full) == wet.has(column)
+  }
+}
+
+// The door's arch hides the ground.
+fn has_door(game: Game, column: Int) -> Bool {
+  column >= 0 and game.mountain.feature(column, above(game, column).row - 1) == :door
 }
 
 fn is_flagged(tab: BrowserTab, game: Game, column: Int) -> Bool {
@@ -108,8 +115,10 @@ fn expect_surface(tab: BrowserTab, game: Game) {
       expect shows(tab, spot, 4, (61, 59, 224)) == wet_columns(game).has(column)
     }
 
-    has_door = game.mountain.feature(column, spot.row - 1) == :door
-    if ground == :meadow and not has_door { expect shows(tab, spot, -12, (124, 201, 78)) }
+    // After a win, the marmot sits in the grass to the right of her door.
+    has_marmot = game.outcome() == :won and has_door(game, column - 1)
+    is_hidden = has_door(game, column) or has_marmot or game.piles[column].size > 0
+    if ground == :meadow and not is_hidden { expect shows(tab, spot, -12, (124, 201, 78)) }
   }
 }
 

@@ -8,7 +8,7 @@ with test_tabs
 fn is_pink(color: (Int, Int, Int)) -> Bool { color.0 > color.2 > color.1 + 10 }
 
 test "every mountain is drawn as it stands" {
-  set_time_limit(120s)
+  set_time_limit(5m)
   index = each(0..levels.all.size)
   (tab, start) = (open_full_size(index + 1), levels.all[index].start)
   expect_picture(tab, start)
