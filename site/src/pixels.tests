@@ -1,10 +1,9 @@
 // Reads things back from the canvas, for the tests that compare the picture with the game.
 import test_tabs { BrowserTab, TestColor, css, wait }
-import ./helpers { aim, open_game }
+import ./helpers { open_game }
 import ./rules/boulders { Side }
 import ./rules/cell { Spot }
 import ./rules/game { Game }
-import ./rules/lens { Injection }
 import ./rules/spring
 
 pub const white = (255, 255, 255)

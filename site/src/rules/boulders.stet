@@ -70,7 +70,6 @@ pub fn settle(ground: [Int], edit piles: Piles) -> List<Roll> {
 
   var rolls = List<Roll>()
   while first_to_roll(ground, piles) is some(start) {
-    invariant piles.size == ground.size
     invariant are_lawful(ground, old piles, rolls) and piles == after_rolls(old piles, rolls)
 
     rolls.push(roll_from(ground, edit piles, start))

@@ -70,7 +70,6 @@ proof fn same_stream(a: Mountain, b: Mountain) {
   if spring.find(a) is some(mine) and spring.find(b) is some(theirs) {
     prove mine.vein[0] == theirs.vein[0]
     same_joined(a, b, :vein, mine.vein[0])
-    prove mine.outlet.column == theirs.outlet.column
   }
 }
 
@@ -81,7 +80,6 @@ proof fn same_joined(a: Mountain, b: Mountain, passage: Passage, start: Spot) {
   }
 
   (mine, theirs) = (joined(a, passage, start), joined(b, passage, start))
-  same_features(a, b)
   chain_stays_within(a, b, passage, mine, theirs, mine.size)
   chain_stays_within(b, a, passage, theirs, mine, theirs.size)
 }

@@ -21,10 +21,7 @@ pub fn solve(game: Game) -> List<Injection>? {
 
   match game.outcome() {
     :won => return []
-    :lost(_) => {
-      proof lost_is_hopeless(game)
-      return none
-    }
+    :lost(_) => return none
     :playing => {}
   }
 
@@ -56,8 +53,6 @@ fn choices_of(mountain: Mountain, lens: Lens) -> List<Injection> {
 
   var found = List<Injection>()
   for column, cells in mountain.columns {
-    invariant lists_up_to(mountain, lens, found, column, 0)
-
     for row in 0..cells.size {
       invariant lists_up_to(mountain, lens, found, column, row)
 

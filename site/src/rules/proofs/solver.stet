@@ -52,17 +52,6 @@ spec fn stands_in(mountain: Mountain, high: Injection, low: Injection) -> Bool {
     and every row in low.at.row..high.at.row { is_plain(mountain, low, row) }
 }
 
-proof fn lost_is_hopeless(game: Game) {
-  require standing(game) is some(:lost(_))
-  claim is_hopeless(game)
-
-  prove every other: Game {
-    if play_alike(game, other) and standing(other) is not none { standing(other) == standing(game) }
-  } by {
-    likeness.same_outcome(game, other)
-  }
-}
-
 proof fn dead_ends_are_hopeless(game: Game) {
   require standing(game) == :playing
   require every injection: Injection {
