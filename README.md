@@ -17,36 +17,76 @@ It's written in Stet, whose pages are experimental. It has only been tried in Ch
 
 ## The rules that are proved
 
-These hold for every mountain, in any call that returns.
+These hold for every mountain, and not just the twelve.
 
+**Magma**
 - **An injection adds exactly its lens's number of cells.** Every column keeps all of its older
   cells in their order, with the magma between them at the chosen row.
 - An injection is refused exactly when it would leave the picture, break the surface, make a column
   taller than 15, begin in granite or touch a tunnel. Fresh magma never shares an edge with a tunnel.
-- **Each step of a boulder's path is the steepest one down, and its arrow breaks a tie.** The path
-  ends only where there's no step down. Once the boulders have settled there are as many as before,
-  and none is left above a drop.
+- A day leaves the injected mountain, and uses up just that lens. The meadow, the hollows and the
+  gentians keep their columns.
+
+**Boulders**
+- **Each step that a boulder takes in a day is the steepest one down, and its own arrow breaks a
+  tie.** It rolls on that day's mountain, and stops only where there's no step down.
+- The lowest loose boulder rolls first, or the leftmost of equals, and one is ground to the next.
+- Each ends where its rolls lead, and none is left above a drop. None is lost or doubled, and none
+  has its arrow turned.
+
+**Tunnels and water**
 - **Tunnels connect only where their cells share an edge,** and always do there. So do veins of water.
-- A spring comes up at the lowest ground over its vein. Of equally low places it takes the one
-  that's fewest columns from the source, and if two are as near, the left one. It never runs uphill,
-  and stops only at a rise or at the picture's edge.
-- No game is won while a boulder is outside a hollow.
+- A spring comes up at the lowest ground over the vein that's joined to its source. Of equally low
+  places it takes the one that's fewest columns from the source, however the vein winds. If two are
+  as near, it takes the left one.
+- The water runs both ways and never uphill, and stops only at a rise or at the picture's edge.
+
+**Winning and losing**
+- A game is won exactly when every room is joined to the den, every boulder is in a hollow, every
+  gentian is watered and the meadow is unharmed.
+- Water on the meadow loses at once, and so does a boulder that rolls onto it or across it. Otherwise
+  a game that isn't won goes on until the lenses run out.
+
+**Hints**
+- The moves that the search finds do win. It finds none only if there are none, at any depth,
+  although it skips depths that play alike.
+
+**The forecast** under the picture is made from these facts about the day.
+- A tunnel joins if any two of its cells were apart and will be joined, and shears if any two were
+  joined and will be apart. That holds whether or not the marmot can reach them, and one day can do
+  both. Veins go by the same rule.
+- Whether any boulder rolls, whether the spring changes its column, and whether any gentian gains or
+  loses its water.
+
+### Where the proofs stop
+
+They cover calls that return. None says that a call ends or never panics, and the rules do panic on
+a mountain with no den. They take the levels, the lenses' shapes and the limit of 15 as given. They
+end at site/src/rules, so none is about what the page passes to the rules, or what it draws or says.
 
 ## What's only tested
 
-- That a day puts those rules together, and that each boulder is moved along its path. The lowest
-  rolls first, or the leftmost of equals, and one boulder is ground to the next.
-- That a win also needs every room joined and every gentian watered, and that a boulder or water on
-  the meadow loses at once, even if the boulder only rolls across.
-- That all twelve mountains can be won, and that the hints lead there. The hints' search skips
-  depths that play alike, and is compared with a search of every cell on one small mountain.
-- The controls, the goals, the saved progress and the drawing, which is read back by sample pixels.
+- The forecast's words. The line has to give each of the facts above, how many boulders roll, and
+  whether the meadow is crushed or else flooded. It says "the ground rises" only if none applies.
+- Which reason a refusal gives, and the numbers beside the goals.
+- That the twelve mountains are read rightly from their sketches, have one den each, begin at rest
+  with a clear meadow, and can be won.
+- That a first day's hint leads to a win. It's written in the level, and isn't searched for. The
+  search is also compared with a search of every cell, on all twelve mountains.
+- That the arrow drawn on a boulder is the one that it obeys, and that each mountain's tunnels, water,
+  flags, gentians, meadow and granite are drawn as they stand. The tests read sample pixels.
+- That the preview shows what the day then does: the lens, the lifted tunnels, the skyline, the
+  stream and each boulder's trail. That's read back for eleven days, on four of the mountains.
+- The night's animation, the controls, undo and the saved progress.
+
+The marmot's run home after a win is played by the tests, but only its way through the tunnels is
+checked, on small mountains. Nothing checks the scenery.
 
 ## The code
 
-site/src/rules has the rules and the levels, with no vars or views. site/src/picture paints a frame.
-In site/src, play.stet and progress.stet have the state, and the other files are the views and the
-input.
+site/src/rules has the rules and the levels, with no vars or views. There, likeness.stet and
+proofs/solver.stet hold the proof about hints. site/src/picture paints a frame. In site/src,
+play.stet and progress.stet have the state, and the other files are the views and the input.
 
 Of Stet's own parts, it uses the look, icons, dialog, tooltips, shortcuts and extra/undo. The row of
 mountains isn't widgets/tabs, because the arrow keys aim the magma, and choosing a mountain throws

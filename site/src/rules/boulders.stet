@@ -158,6 +158,7 @@ pub spec fn after_rolls(piles: [[Boulder]], rolls: [Roll]) -> [[Boulder]] {
   after_roll(after_rolls(piles, rolls[..rolls.size - 1]), last)
 }
 
+// Moves the boulder from the top of its first column to the top of its last.
 spec fn after_roll(piles: [[Boulder]], roll: Roll) -> [[Boulder]] {
   (from, to) = (roll.path.first()?.column else -1, roll.path.last()?.column else -1)
   if not (0 <= from < piles.size and 0 <= to < piles.size) { return piles }
@@ -169,6 +170,7 @@ spec fn without_top(piles: [[Boulder]], column: Int) -> [[Boulder]] {
   piles.with_item_at(column, piles[column][..max(piles[column].size - 1, 0)])
 }
 
+// It's this boulder's turn. It goes down over the ground and the other boulders by its own arrow.
 spec fn is_lawful(ground: [Int], piles: [[Boulder]], roll: Roll) -> Bool {
   path = roll.path
   path.size > 1
@@ -203,6 +205,7 @@ spec fn can_roll(ground: [Int], piles: [[Boulder]], column: Int) -> Bool {
     or (column < ground.size - 1 and top(ground, piles, column + 1) < foot)
 }
 
+// Of the boulders that can roll, the lowest goes first, or the leftmost of equals.
 spec fn is_next_to_roll(ground: [Int], piles: [[Boulder]], column: Int) -> Bool {
   can_roll(ground, piles, column) and every other in 0..ground.size {
     if can_roll(ground, piles, other) {

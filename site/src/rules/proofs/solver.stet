@@ -2,6 +2,7 @@
 // leave games that play alike. So a win that began with the one could begin with the other.
 part of solver
 
+// No moves win this game, or any that differs from it only in its colors.
 spec fn is_hopeless(game: Game) -> Bool {
   every other: Game {
     every moves: List<Injection> { not (play_alike(game, other) and wins(other, moves)) }
@@ -29,6 +30,7 @@ spec fn is_plain(mountain: Mountain, injection: Injection, row: Int) -> Bool {
   }
 }
 
+// `found` has the lens's choices from every cell before this one, and no others.
 spec fn lists_up_to(
   mountain: Mountain,
   lens: Lens,
@@ -52,6 +54,7 @@ spec fn stands_in(mountain: Mountain, high: Injection, low: Injection) -> Bool {
     and every row in low.at.row..high.at.row { is_plain(mountain, low, row) }
 }
 
+// If every move that's tried is a dead end, then so is every move that's skipped.
 proof fn dead_ends_are_hopeless(game: Game) {
   require standing(game) == :playing
   require every injection: Injection {
@@ -80,6 +83,7 @@ proof fn dead_ends_are_hopeless(game: Game) {
   }
 }
 
+// Climbing a row at a time ends at a move that's tried.
 proof fn has_stand_in(mountain: Mountain, from: Injection, low: Injection) {
   require stands_in(mountain, from, low)
   claim any high: Injection { stands_in(mountain, high, low) and is_kept(mountain, high) }
