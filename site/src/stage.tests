@@ -113,3 +113,18 @@ test "a long forecast doesn't move the picture from under the pointer" {
       + "a vein shears, the spring moves, the meadow floods."
   expect tab.bounding_box(css("canvas")) == canvas and not tab.overflows_horizontally(css("html"))
 }
+
+test "on a phone that's held sideways, a finger can scroll past the picture" {
+  tab = open_game()
+  tab.resize(740, 360)
+  tab.scroll_by(css("h1"), 0.0, tab.bounding_box(css("canvas")).y)
+  wait(300ms)
+
+  // The finger swipes up the window's left edge.
+  top = tab.bounding_box(css("main")).y
+  tab.finger_down(css("main"), 20.0, 300.0 - top)
+  tab.finger_move(css("main"), 20.0, 100.0 - top)
+  tab.finger_up()
+  wait(300ms)
+  expect tab.bounding_box(css("main")).y < top - 100.0
+}
