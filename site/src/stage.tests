@@ -128,3 +128,20 @@ test "on a phone that's held sideways, a finger can scroll past the picture" {
   wait(300ms)
   expect tab.bounding_box(css("main")).y < top - 100.0
 }
+
+// A finger on the picture never scrolls, so it needs some other part of the page on the screen.
+test "in any window, the whole picture and its Inject button fit on the screen together" {
+  set_time_limit(120s)
+  tab = open_game()
+  tab.click("Hint")
+  for width in 280..=1400 by 90 {
+    for height in 240..=900 by 110 {
+      tab.resize(width, height)
+      (picture, button) = (tab.bounding_box(css("canvas")), tab.bounding_box("Inject"))
+      expect button.y >= picture.y + picture.height
+      expect button.y + button.height - picture.y <= F64(height)
+      expect picture.x >= 0.0 and not tab.overflows_horizontally(css("html"))
+      expect picture.width >= F64(width) / 2.0 or picture.height >= F64(height) / 2.0
+    }
+  }
+}
