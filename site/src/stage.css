@@ -1,9 +1,14 @@
 .stage { grid-area: stage; position: relative }
 
+/* A finger on the picture aims and never scrolls, so the picture leaves the caption room on screen. */
 canvas {
+  --bleed: 0rem;
+  --width: min(100% + 2 * var(--bleed), (100svh - 4.5rem) * 960 / 690);
   display: block;
-  width: 100%;
+  width: var(--width);
+  max-width: none;
   height: auto;
+  margin-inline: calc((100% - var(--width)) / 2);
   aspect-ratio: 960 / 690;
   border-radius: 14px;
   cursor: crosshair;
@@ -15,7 +20,7 @@ canvas {
 .caption .refused { color: #ff9d8f }
 
 @media (max-width: 820px) {
-  canvas { width: calc(100% + 1.5rem); max-width: none; margin-inline: -0.75rem; border-radius: 0 }
+  canvas { --bleed: 0.75rem; border-radius: 0 }
   .caption { justify-content: space-between }
   .caption p { font-size: 0.9rem; line-height: 1.25 }
 }
