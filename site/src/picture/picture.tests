@@ -1,5 +1,6 @@
 // This reads each mountain's whole picture back, and compares it with the game.
-import test_tabs
+import test_tabs { open_blank_tab, wait }
+import ../helpers { color }
 import ../pixels { cells_of, expect_picture, lit, open_full_size, probe, unlit }
 import ../rules/levels
 
@@ -20,4 +21,13 @@ test "every mountain is drawn as it stands" {
   for room in start.mountain.spots(feature => feature is :pup | :larder) {
     expect not [lit, unlit].has(probe(tab, room, 0, -5))
   }
+}
+
+test "a picture that's 300 pixels wide has its lowest rows" {
+  tab = open_blank_tab()
+  tab.resize(300, 600)
+  tab.visit("/")
+  wait(300ms)
+  seen = color(tab, 4, 3)
+  expect (seen.r, seen.g, seen.b) == unlit
 }
