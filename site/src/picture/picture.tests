@@ -31,3 +31,30 @@ test "a picture that's 300 pixels wide has its lowest rows" {
   seen = color(tab, 4, 3)
   expect (seen.r, seen.g, seen.b) == unlit
 }
+
+// Each is a window's width and height, and how many of the screen's pixels are across one of its.
+const screens = [
+  (240, 320, 1.25),
+  (300, 600, 1.0),
+  (390, 800, 3.0),
+  (740, 360, 2.0),
+  (1280, 800, 1.0),
+  (1920, 1200, 2.0),
+]
+
+test "on any screen, and after any other, a cell is drawn where a pointer would aim at it" {
+  set_time_limit(120s)
+  (tab, start) = (open_blank_tab(), levels.all[0].start)
+  first = each(0..screens.size)
+  tab.set_frame_rate(4)
+  for turn in 0..screens.size {
+    (width, height, pixel_ratio) = screens[(first + turn) % screens.size]
+    tab.resize(width, height, pixel_ratio: pixel_ratio)
+    if turn == 0 { tab.visit("/") }
+    wait(300ms)
+    for spot in start.mountain.spots(feature => feature == :tunnel) {
+      seen = color(tab, spot.column, spot.row)
+      expect (seen.r, seen.g, seen.b) == if start.burrow().has(spot) { lit } else { unlit }
+    }
+  }
+}
