@@ -30,10 +30,9 @@ fn fit_canvas(pen: Pen) {
   canvas = pen.canvas
   across = (F64(canvas.client_width) * window.device_pixel_ratio).to_int_clamped(1, 2400)
   scale = F64(across) / layout.width
-  if canvas.width != across {
-    canvas.width = across
-    canvas.height = (layout.height * scale).to_int_clamped(1, 2400)
-  }
+  down = (layout.height * scale).to_int_clamped(1, 2400)
+  if canvas.width != across { canvas.width = across }
+  if canvas.height != down { canvas.height = down }
 
   pen.set_transform(scale, 0, 0, scale, 0, 0)
   pen.line_cap = :round
