@@ -1,0 +1,86 @@
+#!/usr/bin/env node
+// Plays the built page with a pen that hovers. A page test has no pen, so this drives Chromium.
+import assert from "node:assert/strict"
+import { spawn } from "node:child_process"
+import { once } from "node:events"
+import { existsSync, readFileSync } from "node:fs"
+import { createServer } from "node:http"
+import { extname, join } from "node:path"
+import { setTimeout as sleep } from "node:timers/promises"
+
+const types = { ".html": "text/html", ".js": "text/javascript", ".css": "text/css" }
+const server = createServer((request, response) => {
+  const file = join(process.env.SITE, request.url == "/" ? "index.html" : request.url)
+  if (!existsSync(file)) return response.writeHead(404).end()
+  response.writeHead(200, { "content-type": types[extname(file)] ?? "" }).end(readFileSync(file))
+}).listen(0, "127.0.0.1")
+await once(server, "listening")
+
+// Chromium reads commands from one pipe, and answers on another.
+const chromium = spawn(
+  process.env.CHROME_PATH ?? "chromium",
+  ["--headless", "--no-sandbox", "--remote-debugging-pipe", "--window-size=1280,900"],
+  { stdio: ["ignore", "ignore", "ignore", "pipe", "pipe"], timeout: 120_000 },
+)
+const waiting = new Map()
+let unread = "", sessionId
+chromium.stdio[4].setEncoding("utf8").on("data", text => {
+  const messages = (unread + text).split("\0")
+  unread = messages.pop()
+  for (const message of messages.map(JSON.parse)) waiting.get(message.id)?.(message.result)
+})
+chromium.on("exit", () => server.close())
+
+function send(method, params = {}) {
+  const id = waiting.size + 1
+  chromium.stdio[3].write(JSON.stringify({ id, sessionId, method, params }) + "\0")
+  return new Promise(answer => waiting.set(id, answer))
+}
+
+// Asks the page about an element, once it has drawn what the last step did.
+async function read(selector, property) {
+  const expression = `new Promise(requestAnimationFrame).then(() => document.querySelector("${selector}")?.${property})`
+  const reply = await send("Runtime.evaluate", { expression, awaitPromise: true, returnByValue: true })
+  return reply?.result.value
+}
+
+const caption = () => read(".caption p", "textContent")
+const box = selector => read(selector, "getBoundingClientRect().toJSON()")
+
+function pen(type, { x, y }, isDown) {
+  const button = type == "mouseMoved" && !isDown ? "none" : "left"
+  const contact = isDown ? { buttons: 1, force: 0.5 } : {}
+  return send("Input.dispatchMouseEvent", { type, x, y, pointerType: "pen", button, clickCount: 1, ...contact })
+}
+
+async function glide(from, to, isDown) {
+  for (const part of [0.25, 0.5, 0.75, 1]) {
+    await pen("mouseMoved", { x: from.x + (to.x - from.x) * part, y: from.y + (to.y - from.y) * part }, isDown)
+  }
+}
+
+async function tap(point) {
+  await pen("mousePressed", point, true)
+  await pen("mouseReleased", point, false)
+}
+
+try {
+  const { targetId } = await send("Target.createTarget", { url: `http://127.0.0.1:${server.address().port}/` })
+  sessionId = (await send("Target.attachToTarget", { targetId, flatten: true })).sessionId
+  while (!(await caption())) await sleep(100)
+  const picture = await box("canvas")
+  const size = picture.width / 24
+  const cell = (column, row) => ({ x: picture.x + (column + 0.5) * size, y: picture.y + (15.75 - row) * size })
+
+  // The pen keeps its aim on its way to the button, which then injects there.
+  await tap(cell(12, 1))
+  const { x, y } = await box(".caption button")
+  const button = { x: x + 10, y: y + 10 }
+  await glide(cell(12, 1), button, false)
+  assert.equal(await caption(), "Dome in column 13, 8 deep: tunnels join, 1 boulder rolls.")
+  await tap(button)
+  assert.equal(await read(".peak.finished", "textContent"), "1")
+} finally {
+  send("Browser.close")
+  await once(chromium, "exit")
+}
