@@ -72,6 +72,21 @@ try {
   const size = picture.width / 24
   const cell = (column, row) => ({ x: picture.x + (column + 0.5) * size, y: picture.y + (15.75 - row) * size })
 
+  // Wherever a stroke begins, and wherever the pen hovers afterward, the aim is where the stroke
+  // ended. The hovering covers the rock, the sky and the page around the picture.
+  let seed = 1
+  const below = limit => (seed = (seed * 48271) % 2147483647) % limit
+  for (let column = 2; column <= 21; column++) {
+    const start = cell(below(24), below(16)), end = cell(column, 0)
+    await pen("mousePressed", start, true)
+    await glide(start, end, true)
+    await pen("mouseReleased", end, false)
+    for (let trip = 0; trip < 3; trip++) {
+      await glide(end, cell(below(28), below(19) - 2), false)
+      assert.match(await caption(), new RegExp(`^Dome in column ${column + 1},`))
+    }
+  }
+
   // The pen keeps its aim on its way to the button, which then injects there.
   await tap(cell(12, 1))
   const { x, y } = await box(".caption button")
