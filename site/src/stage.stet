@@ -21,7 +21,7 @@ pub view Stage() {
       aria-label="The mountain in cross section. The arrow keys aim, and Enter injects."
       on.mount={await animate(element)}
       on.pointerdown={press(event)}
-      on.pointermove={follow(event)}
+      on.pointermove={move(event)}
       on.pointerup={release(event)}
       on.pointercancel={@is_pressed = false}
       on.pointerleave={leave()}
@@ -58,6 +58,12 @@ fn follow(event: PointerEvent) {
 fn press(event: PointerEvent) {
   follow(event)
   @is_pressed = @is_hovering and event.button == 0 and play.can_move
+}
+
+// A lifted pen is still tracked, and has to cross the picture to reach the button.
+fn move(event: PointerEvent) {
+  is_lifted_pen = event.pen and event.pressure == 0.0
+  if not is_lifted_pen { follow(event) }
 }
 
 fn release(event: PointerEvent) {
