@@ -40,3 +40,13 @@ test "a hint goes on from the player's own first day" {
   tab.click("Hint")
   expect caption(tab) == "Sill in column 11, 8 deep: tunnels join."
 }
+
+test "a mouse can cross the picture on its way from Hint to Inject" {
+  tab = open_game()
+  tab.click("Hint")
+  helpers.aim(tab, 22, 1)
+  tab.hover(css(".caption p"))
+  tab.click("Inject")
+  wait(4s)
+  expect tab.is_visible("The marmot is home")
+}
