@@ -50,3 +50,18 @@ test "a mouse can cross the picture on its way from Hint to Inject" {
   wait(4s)
   expect tab.is_visible("The marmot is home")
 }
+
+test "a mouse that only crosses the picture leaves it as it was, with any hint or none" {
+  tab = open_game(mountain: 5)
+  if each(none, some(3), some(10), some(17)) is some(column) { helpers.inject(tab, column, 0) }
+  tab.hover(css("h1"))
+  if each(false, true) { tab.click("Hint") }
+  before = tab.texts(css(".caption"))
+
+  // These are a place that's allowed, one that's refused, the sky and the magma chamber.
+  for (column, row) in [(20, 0), (0, 0), (2, 14), (12, -1)] {
+    helpers.aim(tab, column, row)
+    tab.hover(css("h1"))
+    expect tab.texts(css(".caption")) == before
+  }
+}
