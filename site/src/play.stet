@@ -51,6 +51,11 @@ fn look_ahead() -> Forecast? {
 
 pub fn aim_at(spot: Spot?) { @aim = spot }
 
+// The aim goes back to the hint's mark, if there is one.
+pub fn drop_aim() {
+  @aim = if @hint is some(:winning_move(injection)) { injection.at } else { none }
+}
+
 // Moves the aim, and keeps it in the rock. The first nudge puts it in the mountain's middle.
 pub fn nudge(across: Int, up: Int) {
   heights = @current.mountain.heights()

@@ -74,7 +74,7 @@ fn release(event: PointerEvent) {
 }
 
 fn leave() {
-  if @is_hovering { play.aim_at(none) }
+  if @is_hovering { play.drop_aim() }
   @is_hovering = false
 }
 
