@@ -10,11 +10,12 @@ pub fn paint(pen: Pen, scene: Scene, seconds: F64) {
   water = spring.find(scene.game.mountain)
   for column, ground in scene.game.ground {
     breeze = (seconds * 1.6 + F64(column) * 0.7).sin()
-    brush.placed(pen, scene.surface(column), () => {
+    foot = scene.surface(column)
+    brush.placed(pen, foot, () => {
       match ground {
         :bare => if has_pine(scene, column) { paint_pine(pen, column, breeze) }
         :meadow => paint_meadow(pen, column, breeze)
-        :hollow => paint_flag(pen, scene.game.piles[column].size, breeze)
+        :hollow => paint_flag(pen, foot.y, scene.game.piles[column].size, breeze)
         :flowers => paint_gentians(pen, water?.wets(column) else false, breeze)
       }
     })
@@ -89,17 +90,29 @@ fn paint_gentians(pen: Pen, is_wet: Bool, breeze: F64) {
   }
 }
 
-// The pole is always taller than the boulders at its foot.
-fn paint_flag(pen: Pen, boulders: Int, breeze: F64) {
-  extra = layout.cell_size * F64(max(boulders - 1, 0))
+const boulder_height = layout.cell_size.to_int_clamped(0, 999)
+
+// How far a flag's top is above the ground, which is `headroom` from the top of the picture.
+fn flag_height(headroom: Int, boulders: Int) -> Int {
+  // A flag is never above the picture.
+  claim result <= headroom
+
+  // Its cloth is 18 deep, and clears the boulders at its foot wherever there's room.
+  claim result == headroom or result - 18 > boulder_height * max(boulders, 1)
+
+  27 + boulder_height * max(boulders, 1)
+}
+
+fn paint_flag(pen: Pen, headroom: F64, boulders: Int, breeze: F64) {
+  top = -F64(flag_height(headroom.to_int_clamped(0, 999), boulders))
   for x in [-7.0, 7.0, 0.0] { brush.oval(pen, "#e6dcc6", x, -3.0, 5.0, 3.2) }
   pen.begin_path()
-  brush.segment(pen, 0.0, -2.0, 0.0, -64.0 - extra)
+  brush.segment(pen, 0.0, -2.0, 0.0, top + 3.0)
   brush.stroke(pen, "#4a3020", 2.6)
-  pen.translate(0, -extra)
+  pen.translate(0, top)
   pen.begin_path()
-  pen.move_to(1, -67)
-  pen.quadratic_curve_to(12, -64.0 - 3.0 * breeze, 25, -58.0 + 2.0 * breeze)
-  pen.quadratic_curve_to(12, -53.0 - 3.0 * breeze, 1, -49)
+  pen.move_to(1, 0)
+  pen.quadratic_curve_to(12, 3.0 - 3.0 * breeze, 25, 9.0 + 2.0 * breeze)
+  pen.quadratic_curve_to(12, 14.0 - 3.0 * breeze, 1, 18)
   brush.fill(pen, "#e23b3b")
 }
