@@ -100,7 +100,7 @@ fn flag_height(headroom: Int, boulders: Int) -> Int {
   // Its cloth is 18 deep, and clears the boulders at its foot wherever there's room.
   claim result == headroom or result - 18 > boulder_height * max(boulders, 1)
 
-  27 + boulder_height * max(boulders, 1)
+  min(27 + boulder_height * max(boulders, 1), headroom)
 }
 
 fn paint_flag(pen: Pen, headroom: F64, boulders: Int, breeze: F64) {
