@@ -4,16 +4,31 @@ A puzzle on a 2D canvas. Push lenses of magma under a mountain, one a day, so th
 tunnels line up, boulders roll into flagged hollows and a spring finds her gentians. Keep the
 boulders and the water off her meadow. There are twelve mountains, of one to three days each.
 
-Point at the rock to see an outline of tomorrow, and click to inject. On a touch screen, drag to aim
-and press Inject. On a keyboard, aim with the arrows and press Enter. Undo is free, and Hint shows a
-winning move from where you are, or says that there's none. The browser remembers which mountains
-you've finished, but not a game that's half played.
+Point at the rock to see an outline of tomorrow, and click to inject. With a finger or a pen, drag to
+aim and press Inject. On a keyboard, aim with the arrows and press Enter. Undo is free, and Hint
+shows a winning move from where you are, or says that there's none. The browser remembers which
+mountains you've finished, but not a game that's half played.
 
     stet run --watch    # serves the page, and needs Node 22.15 or later
-    stet test           # the page tests need Chromium
+    stet test --scripts # the page tests and the pen's script need Chromium
     stet prove
 
 It's written in Stet, whose pages are experimental. It has only been tried in Chromium.
+
+## Questions for the owner
+
+The spec doesn't settle these. Mountains count from 1, and columns and rows from 0.
+
+- **Must a hollow still be a dip?** Now it's a flagged column, whatever its shape. Every win on
+  mountain 8 leaves the boulder on level ground, so a stricter rule would need a new mountain 8.
+- **May a lens reach the open air at its end?** Now it only needs rock above it. Mountain 2's hint
+  ends at a cliff, where the turf is drawn over it. The alternative is to refuse that as an eruption.
+- **May an earlier day's magma touch a tunnel?** Now only fresh magma is kept away. On mountain 9, a
+  blister at column 20, row 5 and then a dome at row 4 leave the blister against the den.
+- **Should a spring flood a tunnel that it rises through?** Now it passes behind, as it does from the
+  start on mountains 8 and 12. The alternative is a flood or a dam, and new layouts for those two.
+- **Should a half-played game be kept?** Now a reload, Restart or another mountain drops it without
+  asking, and Undo can't bring it back. That's three moves at most.
 
 ## The rules that are proved
 
@@ -22,8 +37,9 @@ These hold for every mountain, and not just the twelve.
 **Magma**
 - **An injection adds exactly its lens's number of cells.** Every column keeps all of its older
   cells in their order, with the magma between them at the chosen row.
-- An injection is refused exactly when it would leave the picture, break the surface, make a column
-  taller than 15, begin in granite or touch a tunnel. Fresh magma never shares an edge with a tunnel.
+- An injection is refused exactly when it would leave the picture, have no rock above one of its
+  columns, make a column taller than 15, begin in granite or touch a tunnel. Fresh magma never shares
+  an edge with a tunnel.
 - A day leaves the injected mountain, and uses up just that lens. The meadow, the hollows and the
   gentians keep their columns.
 
@@ -42,8 +58,8 @@ These hold for every mountain, and not just the twelve.
 - The water runs both ways and never uphill, and stops only at a rise or at the picture's edge.
 
 **Winning and losing**
-- A game is won exactly when every room is joined to the den, every boulder is in a hollow, every
-  gentian is watered and the meadow is unharmed.
+- A game is won exactly when every room is joined to the den, every boulder is on a hollow's
+  flagged column, every gentian is watered and the meadow is unharmed.
 - Water on the meadow loses at once, and so does a boulder that rolls onto it or across it. Otherwise
   a game that isn't won goes on until the lenses run out.
 
@@ -61,8 +77,11 @@ These hold for every mountain, and not just the twelve.
 ### Where the proofs stop
 
 They cover calls that return. None says that a call ends or never panics, and the rules do panic on
-a mountain with no den. They take the levels, the lenses' shapes and the limit of 15 as given. They
-end at site/src/rules, so none is about what the page passes to the rules, or what it draws or says.
+a mountain with no den. They take the levels, the lenses' shapes, a cell of magma and the limit of 15
+as given. The rules would play another day of a game that's over, and it's the page that refuses to.
+
+They end at site/src/rules, so none is about what the page passes to the rules, or what it draws or
+says. The one exception is that a flag's height never exceeds the room that it's told it has.
 
 ## What's only tested
 
@@ -71,16 +90,20 @@ end at site/src/rules, so none is about what the page passes to the rules, or wh
 - Which reason a refusal gives, and the numbers beside the goals.
 - That the twelve mountains are read rightly from their sketches, have one den each, begin at rest
   with a clear meadow, and can be won.
+- That no day hangs or panics. Every game on the twelve mountains is played out, but for depths that
+  play alike. After each win, the marmot's way home keeps to her tunnels and ends in the meadow.
 - That a first day's hint leads to a win. It's written in the level, and isn't searched for. The
   search is also compared with a search of every cell, on all twelve mountains.
 - That the arrow drawn on a boulder is the one that it obeys, and that each mountain's tunnels, water,
   flags, gentians, meadow and granite are drawn as they stand. The tests read sample pixels.
 - That the preview shows what the day then does: the lens, the lifted tunnels, the skyline, the
   stream and each boulder's trail. That's read back for eleven days, on four of the mountains.
-- The night's animation, the controls, undo and the saved progress.
+- That the picture and Inject fit on the screen together, in windows from 280 by 240 up, and that
+  cells are drawn where a pointer aims, on six kinds of screen.
+- The night's animation, the controls, undo and the saved progress. The pen is a simulated one, in
+  test/pen.mjs.
 
-The marmot's run home after a win is played by the tests, but only its way through the tunnels is
-checked, on small mountains. Nothing checks the scenery.
+Nothing checks the scenery, or how the marmot is drawn on her way home.
 
 ## The code
 

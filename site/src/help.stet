@@ -31,7 +31,7 @@ view Rules() {
     <dt>"Magma"</dt>
     <dd>
       "Inject one lens each day, in any order. It lifts everything above its floor, most of all "
-      "in the middle. It can't touch a tunnel, enter pink granite or break the surface."
+      "in the middle. It needs rock above it, and can't touch a tunnel or enter pink granite."
     </dd>
     <dt>"Tunnels"</dt>
     <dd>
