@@ -15,20 +15,52 @@ mountains you've finished, but not a game that's half played.
 
 It's written in Stet, whose pages are experimental. It has only been tried in Chromium.
 
-## Questions for the owner
+## Rules that the owner has settled
 
-The spec doesn't settle these. Mountains count from 1, and columns and rows from 0.
+- A hollow is its flagged column, whatever shape it comes to have.
+- A lens may reach open air at its end. It only needs rock above it.
+- Cooled magma may touch a tunnel. Only fresh magma is kept away.
+- A spring passes behind a tunnel, and doesn't flood it.
+- A half-played game isn't kept. A reload, Restart or another mountain drops it without asking.
+- A spring's tie goes by columns from the source, and then to the left.
+- The forecast reports every join and shear, whether or not the marmot can reach it.
 
-- **Must a hollow still be a dip?** Now it's a flagged column, whatever its shape. Every win on
-  mountain 8 leaves the boulder on level ground, so a stricter rule would need a new mountain 8.
-- **May a lens reach the open air at its end?** Now it only needs rock above it. Mountain 2's hint
-  ends at a cliff, where the turf is drawn over it. The alternative is to refuse that as an eruption.
-- **May an earlier day's magma touch a tunnel?** Now only fresh magma is kept away. On mountain 9, a
-  blister at column 20, row 5 and then a dome at row 4 leave the blister against the den.
-- **Should a spring flood a tunnel that it rises through?** Now it passes behind, as it does from the
-  start on mountains 8 and 12. The alternative is a flood or a dam, and new layouts for those two.
-- **Should a half-played game be kept?** Now a reload, Restart or another mountain drops it without
-  asking, and Undo can't bring it back. That's three moves at most.
+## Wild mountains
+
+The page makes these itself. Gentle ones have one day, Steep two and Sheer three. Each grade has
+mountains 1 to 999, named like "Steep 417", and none is locked. They play as the twelve do.
+
+**These must always hold.**
+- Every wild mountain can be won, needs all of its days, and is won by following its hints.
+- A grade and a number always give the same mountain, whatever the browser, the date or the play
+  before.
+- The twelve mountains and the rules of play are the same with or without them.
+
+**A fair puzzle.** Each begins at rest, with one den, one door in its meadow, and no boulder or water
+on the meadow. The door is cut off from the den, and any gentians are dry. Each flag is lower than
+the ground on both sides, and no boulder begins on a flag or next to one. A Gentle one is won by at
+most a fifth of its allowed moves.
+
+**Variety.** Among numbers 1 to 100 of a grade, no two share a skyline and every lens appears. At
+least 20 have each of these: a spring and gentians, granite, a pup or a larder, two or more boulders,
+the meadow on the left, the meadow on the right, and no win that injects only in the bottom row.
+
+**Choosing.** A grade's button opens its lowest unfinished number, or 1 if all are finished. While a
+wild mountain is open, there's a field for another number in its grade. That's taken on Enter, on Go
+or on leaving the field, and keys pressed there don't play the game. As with the twelve, choosing the
+mountain that's already open leaves its game alone. A mountain or a hint comes within two seconds,
+and the later of two choices wins.
+
+**Sharing.** While one is open, the address ends like `?wild=steep-417`, which opens it at its start.
+"Copy link" copies that, and says whether it could. Choosing one of the twelve takes the ending off,
+and no choice adds to the browser's history. A number or an address that names no mountain gets
+"There's no such mountain." The number leaves the game as it was. The address opens what a plain
+visit would, and loses its ending. A number is written in digits, and 007 means 7.
+
+**Progress.** The browser remembers finished wild mountains, marks the open one if it's finished, and
+shows each grade's count. After a wild win, "Next mountain" opens the grade's next unfinished number,
+going round from 999 to 1, or the card says that the grade is finished. Once all twelve are
+finished, their winning card offers the lowest unfinished Gentle, if there is one.
 
 ## The rules that are proved
 
