@@ -16,24 +16,35 @@ pub fn solve(game: Game) -> List<Injection>? {
     every moves: List<Injection> { not wins(game, moves) }
   }
 
+  solve_within(game, game.lenses.size)
+}
+
+// The same, for a win that takes no more than this many days.
+pub fn solve_within(game: Game, days: Int) -> List<Injection>? {
+  require days >= 0
+  claim if result is some(moves) { moves.size <= days and wins(game, moves) }
+  claim if result is none {
+    every moves: List<Injection> { not (moves.size <= days and wins(game, moves)) }
+  }
+
   // The induction needs the same of every game that differs only in its colors.
-  claim if result is none { is_hopeless(game) }
+  claim if result is none { is_hopeless(game, days) }
 
   match game.outcome() {
     :won => return []
     :lost(_) => return none
-    :playing => {}
+    :playing => if days == 0 { return none }
   }
 
   options = choices(game)
   for at, injection in options {
-    invariant every tried in options[..at] { is_dead_end(game, tried) }
+    invariant every tried in options[..at] { is_dead_end(game, tried, days) }
 
     day = game.play(injection) catch _ { panic("a choice is never refused") }
-    if solve(day.game) is some(rest) { return [injection] + rest }
+    if solve_within(day.game, days - 1) is some(rest) { return [injection] + rest }
   }
 
-  proof dead_ends_are_hopeless(game)
+  proof dead_ends_are_hopeless(game, days)
   none
 }
 
@@ -91,7 +102,9 @@ fn next_day(game: Game, injection: Injection) -> Day? {
 }
 
 // True if a player could make these moves, one a day, and would have won after the last.
-spec fn wins(game: Game, moves: [Injection]) -> Bool {
+pub spec fn wins(game: Game, moves: [Injection]) -> Bool {
+  claim if result { moves.size <= game.lenses.size }
+
   first = moves.first() else return standing(game) == :won
   day = next_day(game, first) else return false
   standing(game) == :playing and wins(day.game, moves[1..])

@@ -56,6 +56,14 @@ test "a solution wins when it's played" {
   expect game.outcome() == :won
 }
 
+test "a search that's limited in days finds only the wins that fit" {
+  // One dome wins the first mountain, and the fifth needs both of its lenses.
+  roomy = Game { ..levels.all[0].start, lenses: [:blister, :dome] }
+  expect solve_within(roomy, 0) is none and solve_within(roomy, 1)?.size == 1
+  tight = levels.all[4].start
+  expect solve_within(tight, 1) is none and solve_within(tight, 2)?.size == 2
+}
+
 // The solver finds a win exactly when there is one, and what it finds does win.
 fn is_right_about(start: Game) -> Bool {
   moves = solve(start) else return not can_win(start)

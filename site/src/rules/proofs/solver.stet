@@ -2,15 +2,17 @@
 // leave games that play alike. So a win that began with the one could begin with the other.
 part of solver
 
-// No moves win this game, or any that differs from it only in its colors.
-spec fn is_hopeless(game: Game) -> Bool {
+// No moves win this game in that many days, or any that differs from it only in its colors.
+spec fn is_hopeless(game: Game, days: Int) -> Bool {
   every other: Game {
-    every moves: List<Injection> { not (play_alike(game, other) and wins(other, moves)) }
+    every moves: List<Injection> {
+      not (play_alike(game, other) and moves.size <= days and wins(other, moves))
+    }
   }
 }
 
-spec fn is_dead_end(game: Game, injection: Injection) -> Bool {
-  next_day(game, injection) is some(day) and is_hopeless(day.game)
+spec fn is_dead_end(game: Game, injection: Injection, days: Int) -> Bool {
+  next_day(game, injection) is some(day) and is_hopeless(day.game, days - 1)
 }
 
 // A lens is skipped if it also fits one row up, past plain rock.
@@ -55,28 +57,30 @@ spec fn stands_in(mountain: Mountain, high: Injection, low: Injection) -> Bool {
 }
 
 // If every move that's tried is a dead end, then so is every move that's skipped.
-proof fn dead_ends_are_hopeless(game: Game) {
+proof fn dead_ends_are_hopeless(game: Game, days: Int) {
   require standing(game) == :playing
   require every injection: Injection {
     if game.lenses.has(injection.lens) and is_kept(game.mountain, injection) {
-      is_dead_end(game, injection)
+      is_dead_end(game, injection, days)
     }
   }
 
-  claim is_hopeless(game)
+  claim is_hopeless(game, days)
 
   prove every other: Game {
-    every moves: List<Injection> { not (play_alike(game, other) and wins(other, moves)) }
+    every moves: List<Injection> {
+      not (play_alike(game, other) and moves.size <= days and wins(other, moves))
+    }
   } by {
-    if play_alike(game, other) and wins(other, moves) {
+    if play_alike(game, other) and moves.size <= days and wins(other, moves) {
       likeness.same_outcome(game, other)
       likeness.same_fit(game.mountain, other.mountain, moves[0])
       has_stand_in(game.mountain, moves[0], moves[0])
       prove every high: Injection {
-        not (stands_in(game.mountain, high, moves[0]) and is_dead_end(game, high))
+        not (stands_in(game.mountain, high, moves[0]) and is_dead_end(game, high, days))
       } by {
-        if stands_in(game.mountain, high, moves[0]) and is_dead_end(game, high) {
-          stand_in_loses(game, other, high, moves)
+        if stands_in(game.mountain, high, moves[0]) and is_dead_end(game, high, days) {
+          stand_in_loses(game, other, high, moves, days)
         }
       }
     }
@@ -92,9 +96,15 @@ proof fn has_stand_in(mountain: Mountain, from: Injection, low: Injection) {
   if not is_kept(mountain, from) { has_stand_in(mountain, one_higher(from), low) }
 }
 
-proof fn stand_in_loses(game: Game, other: Game, high: Injection, moves: List<Injection>) {
-  require play_alike(game, other) and moves.size > 0
-  require stands_in(game.mountain, high, moves[0]) and is_dead_end(game, high)
+proof fn stand_in_loses(
+  game: Game,
+  other: Game,
+  high: Injection,
+  moves: List<Injection>,
+  days: Int,
+) {
+  require play_alike(game, other) and 0 < moves.size <= days
+  require stands_in(game.mountain, high, moves[0]) and is_dead_end(game, high, days)
   claim not wins(other, moves)
 
   if next_day(game, high) is some(mine) and next_day(other, moves[0]) is some(theirs) {
