@@ -2,7 +2,7 @@ import ./game { Day }
 import ./levels
 
 // Every day that could come next. This tries every cell, and takes no short cuts.
-fn every_day(game: Game) -> List<Day> {
+pub fn every_day(game: Game) -> List<Day> {
   var days = List<Day>()
   for lens in Set.of(game.lenses) {
     for column, cells in game.mountain.columns {

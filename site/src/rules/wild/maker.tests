@@ -1,0 +1,75 @@
+// These check the ticket's words on the mountains themselves, and don't use fair.stet.
+import ../boulders
+import ../cell { Feature }
+import ../solver { every_day }
+import ../spring
+import ./grades { Number }
+
+fn expect_fair_start(start: Game) {
+  (heights, ground) = (start.mountain.heights(), start.ground)
+  expect heights.size == 24 and ground.size == 24 and start.outcome() == :playing
+  var piles = start.piles
+  expect boulders.settle(heights, edit piles).is_empty()
+
+  expect start.mountain.spots(feature => feature == :den).size == 1
+  [door] = start.mountain.spots(feature => feature == :door) else panic("there isn't one door")
+  expect ground[door.column] == :meadow and door.row == heights[door.column] - 1
+  expect not start.burrow().has(door)
+
+  water = spring.find(start.mountain)
+  sources = start.mountain.spots(feature => feature == :source)
+  expect sources.size == if ground.has(:flowers) { 1 } else { 0 }
+  for column, kind in ground {
+    if kind is :meadow | :flowers {
+      expect water?.wets(column) != true and piles[column].is_empty()
+    }
+
+    if kind == :hollow {
+      for beside in [column - 1, column + 1] { expect heights[beside] > heights[column] }
+      for near in column - 1..=column + 1 { expect piles[near].is_empty() }
+    }
+  }
+
+  // The picture tells boulders by their ids.
+  ids = piles.flat_map(pile => pile.map(boulder => boulder.id))
+  expect ids.size > 0 and Set.of(ids).size == ids.size
+}
+
+// The first hint is the opening, and each of the others is the first move that the solver finds.
+fn expect_hints_to_win(made: Level) {
+  var game = made.start.play(made.opening).game
+  while not game.lenses.is_empty() {
+    expect game.outcome() == :playing
+    game = game.play(solver.solve(game)?.first() else panic("there's no hint")).game
+  }
+
+  expect game.outcome() == :won
+}
+
+fn expect_few_wins(start: Game) {
+  days = every_day(start)
+  expect 1 <= days.count(day => day.game.outcome() == :won) <= days.size / 5
+}
+
+test "every wild mountain begins fairly, and is won by its hints on its last day" {
+  set_time_limit(5m)
+  grade = each(Grade.all)
+  for wild in each(grade.mountains().chunks(111).list()) {
+    made = level(wild)
+    expect made.name == wild.name() and made.start.lenses.size == grade.days
+    expect_fair_start(made.start)
+    expect_hints_to_win(made)
+    if grade == :gentle { expect_few_wins(made.start) }
+  }
+}
+
+fn can_win_within(game: Game, days: Int) -> Bool {
+  if game.outcome() != :playing { return game.outcome() == :won }
+  days > 0 and every_day(game).any(day => can_win_within(day.game, days - 1))
+}
+
+test "with every lens tried at every cell, no mountain is won before its last day" {
+  set_time_limit(120s)
+  wild = Wild { grade: each(Grade.all), number: each(1, 2, 500, 999) }
+  expect not can_win_within(level(wild).start, wild.grade.days - 1)
+}
