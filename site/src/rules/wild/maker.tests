@@ -1,9 +1,7 @@
 // These check the ticket's words on the mountains themselves, and don't use fair.stet.
 import ../boulders
-import ../cell { Feature }
 import ../solver { every_day }
 import ../spring
-import ./grades { Number }
 
 fn expect_fair_start(start: Game) {
   (heights, ground) = (start.mountain.heights(), start.ground)
@@ -72,4 +70,42 @@ test "with every lens tried at every cell, no mountain is won before its last da
   set_time_limit(120s)
   wild = Wild { grade: each(Grade.all), number: each(1, 2, 500, 999) }
   expect not can_win_within(level(wild).start, wild.grade.days - 1)
+}
+
+fn first_hundred(grade: Grade) -> List<Game> {
+  grade.mountains()[..100].map(wild => level(wild).start)
+}
+
+fn can_win_from_the_bottom(game: Game) -> Bool {
+  if game.outcome() != :playing { return game.outcome() == :won }
+  for lens in Set.of(game.lenses) {
+    for column in 0..24 {
+      day = game.play(Injection { lens, at: Spot { column, row: 0 } }) catch _ { continue }
+      if can_win_from_the_bottom(day.game) { return true }
+    }
+  }
+
+  false
+}
+
+fn kinds(starts: [Game]) -> List<Int> {
+  [
+    starts.count(start => spring.find(start.mountain) is not none and start.ground.has(:flowers)),
+    starts.count(
+      start => start.mountain.columns.any(cells => cells.any(cell => cell.rock == :granite))
+    ),
+    starts.count(start => start.mountain.spots(feature => feature is :pup | :larder).size > 0),
+    starts.count(start => start.boulders_safe().total >= 2),
+    starts.count(start => start.ground[0] == :meadow),
+    starts.count(start => start.ground[23] == :meadow),
+    starts.count(start => not can_win_from_the_bottom(start)),
+  ]
+}
+
+test "the first hundred of a grade differ in skyline, use every lens, and have 20 of each kind" {
+  set_time_limit(120s)
+  starts = first_hundred(each(Grade.all))
+  expect Set.of(starts.map(start => start.mountain.heights())).size == 100
+  expect Set.of(starts.flat_map(start => start.lenses)).size == 3
+  for count in kinds(starts) { expect count >= 20 }
 }

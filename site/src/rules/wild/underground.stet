@@ -3,6 +3,7 @@
 import random { Rng }
 import ../cell { Cell, Feature, Spot }
 import ../mountain { Mountain }
+import ../passages { shares_edge }
 import ../sketch { stratum }
 import ./land { Land, width }
 import ./plan { Stroke }
@@ -13,8 +14,9 @@ const margin = 2
 // `sags` says how far each column's passages have sunk.
 pub type Dig { pub readonly mountain: Mountain, sags: List<Int> }
 
-// Digs a tunnel from the door, through every sag, to the den. Returns none if there's no room.
-pub fn Dig.new(edit rng: Rng, land: Land, strokes: [Stroke]) -> Dig? {
+// Digs a tunnel from the door, through every sag, to the den. A pup or a larder gets a side
+// passage. Like the methods below, it returns none if there's no space.
+pub fn Dig.new(edit rng: Rng, land: Land, strokes: [Stroke], room: Feature?) -> Dig? {
   columns =
     land.heights.map(height => List.filled_by(height, row => Cell { rock: stratum(row, height) }))
   var dig = Dig { mountain: Mountain { columns }, sags: plan.sags(strokes) }
@@ -27,7 +29,63 @@ pub fn Dig.new(edit rng: Rng, land: Land, strokes: [Stroke]) -> Dig? {
   way = try dig.wander(edit rng, door, land.inward, length)
   dig.carve(way, :tunnel)
   dig.carve([door], :door)
-  dig.carve([way[way.size - 1]], :den)
+  var ends: List<Spot> = [way[way.size - 1]]
+  if room is some(feature) {
+    side_way = try rng.choice(dig.side_ways(way))
+    dig.carve(side_way, :tunnel)
+    ends.push(side_way[side_way.size - 1])
+    rng.shuffle(edit ends)
+    dig.carve([ends[1]], feature)
+  }
+
+  dig.carve([ends[0]], :den)
+  dig
+}
+
+// Each leaves the way by a short shaft, runs level, and doesn't touch the way again.
+fn Dig.side_ways(self, way: [Spot]) -> List<List<Spot>> {
+  var found = List<List<Spot>>()
+  for from in way[way.size / 3..] {
+    for row in [from.row - 2, from.row + 2] {
+      for across in [-4, -2, 2, 4] {
+        if not @has_room(from.column, from.column + across, row) { continue }
+        spots = stretch(from, row, across)
+        if not spots[1..].any(spot => way.any(other => shares_edge(spot, other))) {
+          found.push(spots)
+        }
+      }
+    }
+  }
+
+  found
+}
+
+// Lays a vein of water that crosses no tunnel, with its source anywhere along it.
+pub fn Dig.with_vein(self, edit rng: Rng) -> Dig? {
+  (first, length) = (rng.between(1, width - 6), rng.between(5, 10))
+  row = rng.between(margin, 9)
+  if not @has_room(first, first + length - 1, row) { return none }
+  vein = List.filled_by(length, index => Spot { column: first + index, row })
+  if vein.any(spot => @mountain.feature(spot.column, row - @sags[spot.column]) != :solid) {
+    return none
+  }
+
+  var dig = self
+  dig.carve(vein, :vein)
+  dig.carve([vein[rng.below(length)]], :source)
+  dig
+}
+
+// Hardens a dome of rock, four cells wide and two high, if it's buried and nothing runs through it.
+pub fn Dig.with_granite(take self, corner: Spot) -> Dig? {
+  var dig = self
+  for (across, up) in [(0, 0), (1, 0), (2, 0), (3, 0), (1, 1), (2, 1)] {
+    (column, row) = (corner.column + across, corner.row + up)
+    cell = try @mountain.cell(column, row)
+    if cell.feature != :solid or cell.rock == :soil { return none }
+    dig.mountain.columns[column][row].rock = :granite
+  }
+
   dig
 }
 
