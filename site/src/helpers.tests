@@ -41,3 +41,27 @@ pub fn inject(tab: BrowserTab, column: Int, row: Int) {
 pub fn goals(tab: BrowserTab) -> List<Text> { tab.texts(css(".goals b")) }
 pub fn lenses(tab: BrowserTab) -> List<Text> { tab.texts(css(".lens")) }
 pub fn caption(tab: BrowserTab) -> Text { tab.texts(css(".caption p")).join("") }
+pub fn title(tab: BrowserTab) -> Text { tab.texts(css(".story h2")).join("") }
+pub fn days_left(tab: BrowserTab) -> Text { tab.texts(css(".days")).join("").lower_ascii() }
+
+pub fn follow_hint(tab: BrowserTab) {
+  tab.click("Hint")
+  tab.click("Inject")
+  wait(6s)
+}
+
+pub fn follow_hints(tab: BrowserTab) {
+  for _ in 0..tab.count(css(".lens")) { follow_hint(tab) }
+}
+
+pub fn choose_grade(tab: BrowserTab, grade: Str) { tab.click(css(".grade", showing: grade)) }
+
+pub fn enter_number(tab: BrowserTab, number: Str) {
+  tab.type(css("input"), number)
+  tab.press("enter")
+}
+
+pub fn choose_wild(tab: BrowserTab, grade: Str, number: Int) {
+  choose_grade(tab, grade)
+  enter_number(tab, "{number}")
+}

@@ -1,6 +1,8 @@
-.story { grid-area: story; margin: 0 }
+.story { grid-area: story }
+.story hgroup { margin: 0 }
 .story h2 { font-size: 1.6rem; color: var(--ember) }
 .story p { margin-top: 0.4rem; font-size: 1rem; line-height: 1.45; color: var(--cream) }
+.story .missing { margin: 0.4rem 0 0; color: #ff9d8f }
 
 aside { grid-area: panel; display: flex; flex-direction: column; gap: 1.5rem; padding-top: 0.6rem }
 

@@ -4,12 +4,17 @@ import ./help { Help }
 import ./play
 import ./rules/game { Tally }
 import ./rules/lens { Lens }
+import ./wilds { WildTools }
 
 pub view Story() {
-  <hgroup class="story">
-    <h2>{play.level.name}</h2>
-    <p>{play.level.advice}</p>
-  </hgroup>
+  <div class="story">
+    <hgroup>
+      <h2>{play.level.name}</h2>
+      <p>{play.level.advice}</p>
+    </hgroup>
+    if play.level.wild is some(wild) { <WildTools wild={wild}/> }
+    if play.is_no_such_mountain { <p class="missing" role="alert">"There's no such mountain."</p> }
+  </div>
 }
 
 pub view Panel() {

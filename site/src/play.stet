@@ -10,6 +10,8 @@ import ./rules/lens { Injection }
 import ./rules/levels { Level }
 import ./rules/mountain { Refusal }
 import ./rules/solver
+import ./rules/wild/grades { Grade, Wild }
+import ./rules/wild/maker
 
 // What would happen if the player injected where they're aiming.
 pub type Forecast = allowed(Day) | refused(Injection, Refusal)
@@ -20,6 +22,9 @@ pub var level = first_unfinished(0) else levels.all[0]
 pub var current = @level.start
 pub var aim: Spot? = none
 pub var hint: Hint? = none
+
+// True from when the player asks for a mountain that doesn't exist, until they go on playing.
+pub var is_no_such_mountain = false
 
 // This is a position among the lenses that are left.
 pub var chosen = 0
@@ -129,6 +134,17 @@ pub fn open(take wanted: Level) {
   start_over()
 }
 
+// A wild mountain is made on the spot, so a choice never has to wait for an earlier one. Choosing
+// the one that's open leaves its game alone.
+pub fn open_wild(wanted: Wild?) {
+  @is_no_such_mountain = wanted is none
+  if wanted is some(wild) and @level.wild != wild { open(maker.level(wild)) }
+}
+
+pub fn open_grade(grade: Grade) {
+  open_wild(grades.next_unfinished(grade, 0, progress.finished) else Wild { grade, number: 1 })
+}
+
 pub fn start_over() {
   @current = @level.start
   @history.clear()
@@ -142,4 +158,5 @@ fn begin_day() {
   @chosen = 0
   @hint = none
   @aim = none
+  @is_no_such_mountain = false
 }

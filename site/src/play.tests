@@ -1,15 +1,7 @@
-import test_tabs { BrowserTab, css, wait }
-import ./helpers { caption, open_game }
+import test_tabs { css, wait }
+import ./helpers { caption, follow_hints, open_game }
 
 with test_tabs
-
-fn follow_hints(tab: BrowserTab) {
-  for _ in 0..tab.count(css(".lens")) {
-    tab.click("Hint")
-    tab.click("Inject")
-    wait(6s)
-  }
-}
 
 test "the hints lead through every mountain, from the first to the last" {
   set_time_limit(120s)

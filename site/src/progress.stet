@@ -6,8 +6,9 @@ data Progress { finished: List<Text> = [] }
 Progress is Json
 
 live saved = storage.slot("progress", Progress {})
+pub live finished = Set.of(@saved.value.finished)
 
-pub fn is_finished(name: Str) -> Bool { @saved.value.finished.has(name) }
+pub fn is_finished(name: Str) -> Bool { @finished.has(name) }
 
 pub fn finish(name: Str) {
   @saved.change(it => {

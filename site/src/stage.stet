@@ -10,7 +10,10 @@ import ./words
 // A mouse aims by hovering and injects by clicking. A finger hides the cell that it's on, so it
 // only aims, and a button injects.
 var is_hovering = false
-var is_pressed = false
+
+// The name of the mountain that the mouse went down on. A press can open another, by taking the
+// focus from a number that's been typed.
+var pressed_on: Text? = none
 
 pub view Stage() {
   <div class="stage">
@@ -23,7 +26,7 @@ pub view Stage() {
       on.pointerdown={press(event)}
       on.pointermove={move(event)}
       on.pointerup={release(event)}
-      on.pointercancel={@is_pressed = false}
+      on.pointercancel={@pressed_on = none}
       on.pointerleave={leave()}
       on.keydown.enter={play.inject()}
       on.keydown.space.prevent={play.inject()}
@@ -57,7 +60,8 @@ fn follow(event: PointerEvent) {
 
 fn press(event: PointerEvent) {
   follow(event)
-  @is_pressed = @is_hovering and event.button == 0 and play.can_move
+  can_inject = @is_hovering and event.button == 0 and play.can_move
+  @pressed_on = if can_inject { play.level.name } else { none }
 }
 
 // A lifted pen is still tracked, and has to cross the picture to reach the button.
@@ -67,8 +71,7 @@ fn move(event: PointerEvent) {
 }
 
 fn release(event: PointerEvent) {
-  if not @is_pressed { return }
-  @is_pressed = false
+  if @pressed_on.take() != play.level.name { return }
   follow(event)
   play.inject()
 }

@@ -1,4 +1,4 @@
-nav { display: flex; flex: 0 1 33rem; min-width: 0 }
+nav { display: flex; flex: 100 1 20rem; min-width: 0; max-width: 33rem }
 
 .peak {
   position: relative;

@@ -50,7 +50,7 @@ pub fn level(wild: Wild) -> Level {
   loop {
     (start, opening) = attempt(edit rng, recipe) else continue
     if is_fair(start, opening) {
-      return Level { name: wild.name(), advice: advice(wild.grade), start, opening }
+      return Level { name: wild.name(), advice: advice(wild.grade), start, opening, wild }
     }
   }
 }

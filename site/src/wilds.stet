@@ -1,0 +1,46 @@
+// The controls for choosing a wild mountain.
+import ./play
+import ./rules/wild/grades { Grade, Wild, last_number }
+
+pub view Grades() {
+  <nav aria-label="Wild mountains">
+    for grade in Grade.all {
+      <button
+        class="plain grade"
+        aria-pressed={play.level.wild?.grade == grade}
+        data-tip="Wild mountains of {grade.days.with_noun("day", "days")}"
+        on.click={play.open_grade(grade)}
+      >
+        <b>{grade.title}</b>
+      </button>
+    }
+  </nav>
+}
+
+pub view WildTools(wild: Wild) {
+  var typed = ""
+
+  task clear_field {
+    restart on play.level.name
+
+    @typed = ""
+  }
+
+  // This waits for the whole number, since the way to 1000 leads past three real mountains.
+  fn open_typed() {
+    if not @typed.is_blank() { play.open_wild(grades.numbered(wild.grade, @typed.trim())) }
+  }
+
+  <form on.submit={open_typed()}>
+    <input
+      aria-label="{wild.grade.title} mountain number"
+      placeholder="1 to {last_number}"
+      inputmode="numeric"
+      enterkeyhint="go"
+      autocomplete="off"
+      value={edit @typed}
+      on.change={open_typed()}
+    />
+    <button>"Go"</button>
+  </form>
+}
