@@ -1,3 +1,4 @@
+import widgets/toasts { ToastList }
 import widgets/tooltips { Tooltips }
 import ./keys
 import ./panel { Panel, Story }
@@ -12,5 +13,6 @@ view Page() {
     <Stage/>
     <Panel/>
     <Tooltips/>
+    <ToastList/>
   </main>
 }

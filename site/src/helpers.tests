@@ -1,6 +1,13 @@
 // Steps and questions that the page tests share.
 import test_tabs { BrowserTab, TestColor, css, open_tab, wait }
 
+pub fn open_at(address: Str, browser: Str = "tab") -> BrowserTab {
+  tab = open_tab(address, browser: browser)
+  tab.set_frame_rate(4)
+  wait(300ms)
+  tab
+}
+
 pub fn open_game(mountain: Int = 1) -> BrowserTab {
   tab = open_tab("/")
   tab.set_frame_rate(4)

@@ -1,5 +1,7 @@
 // The game that's being played, and all that the player can do to it.
 import extra/undo
+import router
+import ./address
 import ./picture/homecoming { Homecoming }
 import ./picture/replay { Replay }
 import ./picture/scene { Scene }
@@ -18,13 +20,13 @@ pub type Forecast = allowed(Day) | refused(Injection, Refusal)
 
 pub type Hint = winning_move(Injection) | dead_end
 
-pub var level = first_unfinished(0) else levels.all[0]
+pub var level = first_level()
 pub var current = @level.start
 pub var aim: Spot? = none
 pub var hint: Hint? = none
 
 // True from when the player asks for a mountain that doesn't exist, until they go on playing.
-pub var is_no_such_mountain = false
+pub var is_no_such_mountain = address.is_broken()
 
 // This is a position among the lenses that are left.
 pub var chosen = 0
@@ -42,6 +44,17 @@ pub live can_undo = @history.can_undo()
 pub live can_move = @outcome == :playing and @playing_out is none
 pub live forecast = if @can_move { look_ahead() } else { none }
 pub live next_level = first_unfinished(levels.all.find_where(it => it.name == @level.name) else 0)
+
+task keep_address {
+  restart on @level.wild, router.url
+
+  address.show(@level.wild)
+}
+
+fn first_level() -> Level {
+  if address.wild() is some(wild) { return maker.level(wild) }
+  first_unfinished(0) else levels.all[0]
+}
 
 // The search wraps round, to find any mountain that was skipped.
 fn first_unfinished(from: Int) -> Level? {

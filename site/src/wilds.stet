@@ -1,4 +1,7 @@
-// The controls for choosing a wild mountain.
+// The controls for choosing a wild mountain, and for sharing it.
+import icons { Icon }
+import widgets/toasts
+import ./address
 import ./play
 import ./rules/wild/grades { Grade, Wild, last_number }
 
@@ -31,6 +34,19 @@ pub view WildTools(wild: Wild) {
     if not @typed.is_blank() { play.open_wild(grades.numbered(wild.grade, @typed.trim())) }
   }
 
+  // On some phones, a tap on a button leaves the focus in the field, so its number isn't taken yet.
+  action copy_link() {
+    overlap if running
+
+    open_typed()
+    shown = play.level.wild else return
+    if await Clipboard.write(address.link(shown)) {
+      toasts.show("The link to {shown.name()} is copied.", kind: :success)
+    } else {
+      toasts.show("The link couldn't be copied. It's in the address bar.", kind: :error)
+    }
+  }
+
   <form on.submit={open_typed()}>
     <input
       aria-label="{wild.grade.title} mountain number"
@@ -42,5 +58,6 @@ pub view WildTools(wild: Wild) {
       on.change={open_typed()}
     />
     <button>"Go"</button>
+    <button type="button" on.click={copy_link()}><Icon name={icons.link}/>"Copy link"</button>
   </form>
 }
