@@ -26,13 +26,13 @@ main {
 
 main > header { grid-area: header; display: flex; flex-wrap: wrap; align-items: center; gap: 0.5rem 1rem; margin: 0 }
 
-/* At the foot of a phone's screen, a toast would cover Inject or Hint. */
-.toasts { --toasts-inset: 0.5rem 0.75rem auto auto }
-
 h2 { font-family: var(--font-heading) }
 h1 { margin: 0 auto 0 0; font-size: 1.8rem; color: var(--cream); white-space: nowrap }
 
 @media (max-width: 820px) {
   main { grid-template: "header" "story" "stage" "panel" / minmax(0, 1fr); gap: 0.6rem; padding: 0.75rem }
   h1 { font-size: 1.4rem }
+
+  /* At the foot of the screen, a toast would cover Inject or Hint. */
+  .toasts { --toasts-inset: 0.5rem 0.75rem auto auto }
 }

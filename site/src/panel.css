@@ -1,7 +1,8 @@
 .story { grid-area: story }
-.story hgroup { margin: 0 }
+.story hgroup { display: flex; flex-flow: row wrap; align-items: center; gap: 0 0.7rem; margin: 0 }
 .story h2 { font-size: 1.6rem; color: var(--ember) }
-.story p { margin-top: 0.4rem; font-size: 1rem; line-height: 1.45; color: var(--cream) }
+.story .badge { margin: 0 }
+.story .advice { width: 100%; margin-top: 0.4rem; font-size: 1rem; line-height: 1.45; color: var(--cream) }
 .story .missing { margin: 0.4rem 0 0; color: #ff9d8f }
 
 aside { grid-area: panel; display: flex; flex-direction: column; gap: 1.5rem; padding-top: 0.6rem }
@@ -44,7 +45,7 @@ h3 {
 
 @media (max-width: 820px) {
   .story h2 { font-size: 1.2rem }
-  .story p { margin-top: 0.1rem; font-size: 0.9rem }
+  .story .advice { margin-top: 0.1rem; font-size: 0.9rem }
   aside { gap: 0.9rem; padding: 0 }
   .extras { margin: 0 }
   .lens { min-height: 5rem }

@@ -2,6 +2,7 @@
 import icons { Icon }
 import ./help { Help }
 import ./play
+import ./progress
 import ./rules/game { Tally }
 import ./rules/lens { Lens }
 import ./wilds { WildTools }
@@ -10,7 +11,10 @@ pub view Story() {
   <div class="story">
     <hgroup>
       <h2>{play.level.name}</h2>
-      <p>{play.level.advice}</p>
+      if play.level.wild is not none and progress.is_finished(play.level.name) {
+        <p class="badge success"><Icon name={icons.check}/>"Finished"</p>
+      }
+      <p class="advice">{play.level.advice}</p>
     </hgroup>
     if play.level.wild is some(wild) { <WildTools wild={wild}/> }
     if play.is_no_such_mountain { <p class="missing" role="alert">"There's no such mountain."</p> }

@@ -13,7 +13,7 @@ test "the hints lead through every mountain, from the first to the last" {
     if number < 12 { tab.click("Next mountain") }
   }
 
-  expect tab.is_visible("You've finished every mountain!")
+  expect tab.is_visible("You've finished all twelve!") and tab.is_visible("Play Gentle 1")
 }
 
 test "a hint says so when the game can no longer be won" {

@@ -15,6 +15,7 @@
 }
 
 .won { border-color: var(--grass) }
+.beyond { display: grid; justify-items: end; gap: 0.3rem; text-align: end }
 h2 { margin: 0; font-size: 1.4rem }
 p { margin: 0; opacity: 0.8 }
 

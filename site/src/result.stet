@@ -1,5 +1,7 @@
 // The card that appears when a game has ended.
 import ./play
+import ./progress
+import ./rules/wild/grades
 import ./words
 
 pub view Result() {
@@ -11,11 +13,7 @@ pub view Result() {
           <h2>"The marmot is home"</h2>
           <p>"It took {play.current.days_gone.with_noun("day", "days")} of swelling."</p>
         </div>
-        if play.next_level is some(next) {
-          <button class="primary" autofocus on.click={play.open(next)}>"Next mountain"</button>
-        } else {
-          <p>"You've finished every mountain!"</p>
-        }
+        <Onward/>
       </div>
     }
     :lost(mishap) => {
@@ -24,5 +22,25 @@ pub view Result() {
         <button class="primary" autofocus on.click={play.undo_day()}>"Take it back"</button>
       </div>
     }
+  }
+}
+
+// Where the player can go after a win.
+view Onward() {
+  if play.level.wild is some(wild) {
+    if grades.next_unfinished(wild.grade, wild.number, progress.finished) is some(next) {
+      <button class="primary" autofocus on.click={play.open_wild(next)}>"Next mountain"</button>
+    } else {
+      <p>"You've finished every {wild.grade.title} mountain!"</p>
+    }
+  } else if play.next_level is some(next) {
+    <button class="primary" autofocus on.click={play.open(next)}>"Next mountain"</button>
+  } else {
+    <div class="beyond">
+      <p>"You've finished all twelve!"</p>
+      if grades.next_unfinished(:gentle, 0, progress.finished) is some(next) {
+        <button class="primary" autofocus on.click={play.open_wild(next)}>"Play {next.name()}"</button>
+      }
+    </div>
   }
 }

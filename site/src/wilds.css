@@ -1,4 +1,4 @@
-nav { display: grid; grid-template-columns: repeat(3, minmax(0, 1fr)); gap: 0.4rem; flex: 0 0 14rem }
+nav { display: grid; grid-template-columns: repeat(3, minmax(0, 1fr)); gap: 0.4rem; flex: 0 0 15rem }
 
 .grade {
   display: flex;
@@ -14,6 +14,7 @@ nav { display: grid; grid-template-columns: repeat(3, minmax(0, 1fr)); gap: 0.4r
   line-height: 1.15;
 }
 
+.grade small { font-size: 0.7rem; color: inherit; white-space: nowrap }
 .grade:hover { filter: brightness(1.25) }
 .grade[aria-pressed=true] { background: var(--ember); color: var(--night) }
 

@@ -3,18 +3,21 @@ import icons { Icon }
 import widgets/toasts
 import ./address
 import ./play
+import ./progress
 import ./rules/wild/grades { Grade, Wild, last_number }
 
 pub view Grades() {
   <nav aria-label="Wild mountains">
     for grade in Grade.all {
+      count = progress.finished_in(grade)
       <button
         class="plain grade"
         aria-pressed={play.level.wild?.grade == grade}
         data-tip="Wild mountains of {grade.days.with_noun("day", "days")}"
         on.click={play.open_grade(grade)}
       >
-        <b>{grade.title}</b>
+        <b>"{grade.title} "</b>
+        <small>"{count} finished"</small>
       </button>
     }
   </nav>
