@@ -33,7 +33,8 @@ fn tour(game: Game) -> List<Spot> {
     here = room
   }
 
-  way + [Spot { ..here, row: here.row + 1 }, Spot { column: here.column + 1, row: here.row + 1 }]
+  seat = Spot { column: here.column + 1, row: game.mountain.columns[here.column + 1].size }
+  way + [Spot { ..here, row: here.row + 1 }, seat]
 }
 
 fn walker(way: [Spot], steps: F64) -> Walker {

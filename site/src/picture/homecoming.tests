@@ -1,5 +1,7 @@
 import ../rules/levels
 import ../rules/solver
+import ../rules/wild/grades { Wild }
+import ../rules/wild/maker
 
 // Plays every game that can follow, but for depths that are proved to play alike.
 fn wins_from(game: Game) -> List<Game> {
@@ -28,5 +30,17 @@ test "every game comes to an end, and after every win the marmot runs home by he
     expect seat.row == game.mountain.heights()[seat.column] and game.ground[seat.column] == :meadow
     has_pup = game.mountain.spots(feature => feature == :pup).size > 0
     expect family.pup?.at == if has_pup { some(layout.center_of(way[way.size - 2])) } else { none }
+  }
+}
+
+// One of the wins on Sheer 701 lifts the meadow beside the door.
+test "after every win on a wild mountain, she ends on the ground in her meadow" {
+  set_time_limit(5m)
+  wild = Wild { grade: each(:gentle, :steep, :sheer), number: each(1, 2, 701, 999) }
+  wins = wins_from(maker.level(wild).start)
+  expect not wins.is_empty()
+  for game in wins {
+    seat = layout.spot_at(Homecoming(game, 1m).marmot.at)
+    expect seat.row == game.mountain.heights()[seat.column] and game.ground[seat.column] == :meadow
   }
 }

@@ -1,6 +1,5 @@
 // Judges whether a mountain is a fair puzzle. Chance proposes them, and only this lets one through.
 import ../boulders
-import ../cell { Spot }
 import ../game { Game }
 import ../lens { Injection }
 import ../solver { wins }
