@@ -17,7 +17,9 @@ pub view Story() {
       <p class="advice">{play.level.advice}</p>
     </hgroup>
     if play.level.wild is some(wild) { <WildTools wild={wild}/> }
-    if play.is_no_such_mountain { <p class="missing" role="alert">"There's no such mountain."</p> }
+    if play.is_no_such_mountain {
+      <p class="missing" role="alert">"There's no such mountain."</p>
+    }
   </div>
 }
 

@@ -1,6 +1,6 @@
 // The game that's being played, and all that the player can do to it.
-import extra/undo
 import router
+import extra/undo
 import ./address
 import ./picture/homecoming { Homecoming }
 import ./picture/replay { Replay }

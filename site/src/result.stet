@@ -39,7 +39,9 @@ view Onward() {
     <div class="beyond">
       <p>"You've finished all twelve!"</p>
       if grades.next_unfinished(:gentle, 0, progress.finished) is some(next) {
-        <button class="primary" autofocus on.click={play.open_wild(next)}>"Play {next.name()}"</button>
+        <button class="primary" autofocus on.click={play.open_wild(next)}>
+          "Play {next.name()}"
+        </button>
       }
     </div>
   }

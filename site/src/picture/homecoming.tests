@@ -33,7 +33,7 @@ test "every game comes to an end, and after every win the marmot runs home by he
   }
 }
 
-// One of the wins on Sheer 701 lifts the meadow beside the door.
+// A win on Sheer 701 lifts the door above the meadow beside it.
 test "after every win on a wild mountain, she ends on the ground in her meadow" {
   set_time_limit(5m)
   wild = Wild { grade: each(:gentle, :steep, :sheer), number: each(1, 2, 701, 999) }
