@@ -1,4 +1,6 @@
 // These check the ticket's words on the mountains themselves, and don't use fair.stet.
+import codec
+import sha256
 import ../boulders
 import ../solver { every_day }
 import ../spring
@@ -108,4 +110,38 @@ test "the first hundred of a grade differ in skyline, use every lens, and have 2
   expect Set.of(starts.map(start => start.mountain.heights())).size == 100
   expect Set.of(starts.flat_map(start => start.lenses)).size == 3
   for count in kinds(starts) { expect count >= 20 }
+}
+
+// All that decides how a mountain plays.
+fn description(start: Game) -> Text {
+  var text = start.lenses.map(lens => lens.name).join(" ")
+  for column, cells in start.mountain.columns {
+    text.add("\n{start.ground[column].name}")
+    for cell in cells { text.add(" {cell.feature.name}/{cell.rock == :granite}") }
+    for boulder in start.piles[column] { text.add(" {boulder.arrow.name}") }
+  }
+
+  text
+}
+
+fn fingerprint(grade: Grade, third: Int) -> Text {
+  var hash = sha256.Sha256()
+  for wild in grade.mountains()[333 * third..333 * (third + 1)] {
+    hash.add(description(level(wild).start))
+  }
+
+  codec.hex(hash.digest()[..6])
+}
+
+// Players' links and saved progress rely on these. If the test fails, mend the code and not them.
+table published(grade: Grade) -> [Str; 3] {
+  :gentle => ["884ba1eb655d", "438db94d97c5", "144d60b01a12"]
+  :steep  => ["478e5469d430", "f306beacdedc", "10714dc5b22e"]
+  :sheer  => ["c86f157238f7", "44983ee0a8b3", "53bbaf60ccaa"]
+}
+
+test "every grade and number gives the mountain that it always has" {
+  set_time_limit(5m)
+  (grade, third) = (each(Grade.all), each(0..3))
+  expect fingerprint(grade, third) == published(grade)[third]
 }
