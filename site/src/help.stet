@@ -58,5 +58,12 @@ view Rules() {
       "shear, how many boulders would roll, and what would happen to the spring, the gentians and "
       "the meadow."
     </dd>
+    <dt>"Wild mountains"</dt>
+    <dd>
+      "Beyond the twelve, the page makes mountains of its own. Gentle ones have one day, Steep two "
+      "and Sheer three. Each can be won, and needs all of its days. Choose a grade for its lowest "
+      "unfinished mountain, and then type any number from 1 to 999 for another. A grade and a "
+      "number always give the same mountain, so Copy link lets a friend try yours."
+    </dd>
   </dl>
 }

@@ -102,3 +102,12 @@ test "a wild mountain can be chosen and won with the keyboard alone" {
   wait(6s)
   expect tab.is_visible("The marmot is home")
 }
+
+test "the help explains wild mountains" {
+  tab = open_game()
+  tab.resize(390, 800)
+  tab.click("How to play")
+  expect tab.texts(css(".rules dt")).has("Wild mountains")
+  expect tab.has_text(css(".rules"), "Gentle ones have one day, Steep two and Sheer three.")
+  expect not tab.overflows_horizontally(css(".help"))
+}
