@@ -1,48 +1,7 @@
 #!/usr/bin/env node
 // Plays the built page with a pen that hovers. A page test has no pen, so this drives Chromium.
 import assert from "node:assert/strict"
-import { spawn } from "node:child_process"
-import { once } from "node:events"
-import { existsSync, readFileSync } from "node:fs"
-import { createServer } from "node:http"
-import { extname, join } from "node:path"
-import { setTimeout as sleep } from "node:timers/promises"
-
-const types = { ".html": "text/html", ".js": "text/javascript", ".css": "text/css" }
-const server = createServer((request, response) => {
-  const file = join(process.env.SITE, request.url == "/" ? "index.html" : request.url)
-  if (!existsSync(file)) return response.writeHead(404).end()
-  response.writeHead(200, { "content-type": types[extname(file)] ?? "" }).end(readFileSync(file))
-}).listen(0, "127.0.0.1")
-await once(server, "listening")
-
-// Chromium reads commands from one pipe, and answers on another.
-const chromium = spawn(
-  process.env.CHROME_PATH ?? "chromium",
-  ["--headless", "--no-sandbox", "--remote-debugging-pipe", "--window-size=1280,900"],
-  { stdio: ["ignore", "ignore", "ignore", "pipe", "pipe"], timeout: 120_000 },
-)
-const waiting = new Map()
-let unread = "", sessionId
-chromium.stdio[4].setEncoding("utf8").on("data", text => {
-  const messages = (unread + text).split("\0")
-  unread = messages.pop()
-  for (const message of messages.map(JSON.parse)) waiting.get(message.id)?.(message.result)
-})
-chromium.on("exit", () => server.close())
-
-function send(method, params = {}) {
-  const id = waiting.size + 1
-  chromium.stdio[3].write(JSON.stringify({ id, sessionId, method, params }) + "\0")
-  return new Promise(answer => waiting.set(id, answer))
-}
-
-// Asks the page about an element, once it has drawn what the last step did.
-async function read(selector, property) {
-  const expression = `new Promise(requestAnimationFrame).then(() => document.querySelector("${selector}")?.${property})`
-  const reply = await send("Runtime.evaluate", { expression, awaitPromise: true, returnByValue: true })
-  return reply?.result.value
-}
+import { read, send, withPage } from "./chromium.mjs"
 
 const caption = () => read(".caption p", "textContent")
 const box = selector => read(selector, "getBoundingClientRect().toJSON()")
@@ -64,10 +23,7 @@ async function tap(point) {
   await pen("mouseReleased", point, false)
 }
 
-try {
-  const { targetId } = await send("Target.createTarget", { url: `http://127.0.0.1:${server.address().port}/` })
-  sessionId = (await send("Target.attachToTarget", { targetId, flatten: true })).sessionId
-  while (!(await caption())) await sleep(100)
+await withPage("/", async () => {
   const picture = await box("canvas")
   const size = picture.width / 24
   const cell = (column, row) => ({ x: picture.x + (column + 0.5) * size, y: picture.y + (15.75 - row) * size })
@@ -95,7 +51,4 @@ try {
   assert.equal(await caption(), "Dome in column 13, 8 deep: tunnels join, 1 boulder rolls.")
   await tap(button)
   assert.equal(await read(".peak.finished", "textContent"), "1")
-} finally {
-  send("Browser.close")
-  await once(chromium, "exit")
-}
+})

@@ -1,0 +1,59 @@
+// Serves the built page and drives Chromium, for the scripts that import this.
+import { spawn } from "node:child_process"
+import { once } from "node:events"
+import { existsSync, readFileSync } from "node:fs"
+import { createServer } from "node:http"
+import { extname, join } from "node:path"
+import { setTimeout as sleep } from "node:timers/promises"
+
+const types = { ".html": "text/html", ".js": "text/javascript", ".css": "text/css" }
+const server = createServer((request, response) => {
+  const [path] = request.url.split("?")
+  const file = join(process.env.SITE, path == "/" ? "index.html" : path)
+  if (!existsSync(file)) return response.writeHead(404).end()
+  response.writeHead(200, { "content-type": types[extname(file)] ?? "" }).end(readFileSync(file))
+}).listen(0, "127.0.0.1")
+await once(server, "listening")
+
+// Chromium reads commands from one pipe, and answers on another.
+const chromium = spawn(
+  process.env.CHROME_PATH ?? "chromium",
+  ["--headless", "--no-sandbox", "--remote-debugging-pipe", "--window-size=1280,900"],
+  { stdio: ["ignore", "ignore", "ignore", "pipe", "pipe"], timeout: 600_000 },
+)
+const waiting = new Map()
+let unread = "", sessionId
+chromium.stdio[4].setEncoding("utf8").on("data", text => {
+  const messages = (unread + text).split("\0")
+  unread = messages.pop()
+  for (const message of messages.map(JSON.parse)) waiting.get(message.id)?.(message.result)
+})
+chromium.on("exit", () => server.close())
+
+export function send(method, params = {}) {
+  const id = waiting.size + 1
+  chromium.stdio[3].write(JSON.stringify({ id, sessionId, method, params }) + "\0")
+  return new Promise(answer => waiting.set(id, answer))
+}
+
+// Runs the code in the page, once that has drawn what the last step did.
+export async function evaluate(code) {
+  const expression = `new Promise(requestAnimationFrame).then(() => ${code})`
+  const reply = await send("Runtime.evaluate", { expression, awaitPromise: true, returnByValue: true, userGesture: true })
+  return reply?.result.value
+}
+
+export const read = (selector, property) => evaluate(`document.querySelector("${selector}")?.${property}`)
+
+// Opens the page at that address, takes the steps and closes the browser.
+export async function withPage(address, steps) {
+  try {
+    const { targetId } = await send("Target.createTarget", { url: `http://127.0.0.1:${server.address().port}${address}` })
+    sessionId = (await send("Target.attachToTarget", { targetId, flatten: true })).sessionId
+    while (!(await read(".caption p", "textContent"))) await sleep(100)
+    await steps()
+  } finally {
+    send("Browser.close")
+    await once(chromium, "exit")
+  }
+}
