@@ -1,0 +1,55 @@
+#!/usr/bin/env node
+// Times wild mountains and their hints on the built page, and has the browser refuse to copy a link.
+// A page test has neither a real clock nor a clipboard that refuses.
+//
+// It takes the mountains that are slowest to make. With --all it opens every one, in a few minutes.
+import assert from "node:assert/strict"
+import { setTimeout as sleep } from "node:timers/promises"
+import { evaluate, read, send, withPage } from "./chromium.mjs"
+
+const slowest = { Gentle: [903, 80], Steep: [770, 392], Sheer: [649, 242, 640] }
+const every = Array.from({ length: 999 }, (_, index) => index + 1)
+
+const button = label => `[...document.querySelectorAll("button")].find(it => it.textContent.trim().startsWith("${label}"))`
+const press = label => evaluate(`${button(label)}.click()`)
+
+// Takes the step, and returns the milliseconds until the element had such a text.
+async function within2s(step, selector, wanted) {
+  const began = performance.now()
+  await step()
+  while (!wanted.test(await read(selector, "textContent")) && performance.now() - began < 2000) await sleep(10)
+  const took = Math.round(performance.now() - began)
+  assert.ok(took < 2000, `${wanted} hadn't appeared after ${took} ms`)
+  return took
+}
+
+async function open(grade, number) {
+  await evaluate(`document.querySelector("input").focus()`)
+  await send("Input.insertText", { text: `${number}` })
+  return within2s(() => press("Go"), ".story h2", new RegExp(`^${grade} ${number}$`))
+}
+
+const hint = () => within2s(() => press("Hint"), ".caption p", /in column|can't be finished/)
+
+await withPage("/?wild=steep-2", async () => {
+  for (const [grade, numbers] of Object.entries(slowest)) {
+    await press(grade)
+    let longest = 0
+    for (const number of process.argv.includes("--all") ? every : numbers) {
+      longest = Math.max(longest, await open(grade, number))
+    }
+    console.log(`A ${grade} mountain took up to ${longest} ms.`)
+  }
+
+  // The longest search for a hint is on a Sheer mountain's second day.
+  await open("Sheer", 417)
+  await hint()
+  await press("Inject")
+  while (await evaluate(`${button("Hint")}.disabled`)) await sleep(100)
+  console.log(`A second day's hint took ${await hint()} ms.`)
+
+  await send("Emulation.setFocusEmulationEnabled", { enabled: true })
+  await within2s(() => press("Copy link"), ".toast", /The link to Sheer 417 is copied/)
+  await evaluate(`navigator.clipboard.writeText = () => Promise.reject(new DOMException("", "NotAllowedError"))`)
+  await within2s(() => press("Copy link"), ".toasts", /The link couldn't be copied/)
+})
