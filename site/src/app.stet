@@ -1,3 +1,4 @@
+import site
 import widgets/toasts { ToastList }
 import widgets/tooltips { Tooltips }
 import ./keys
@@ -5,6 +6,12 @@ import ./panel { Panel, Story }
 import ./stage { Stage }
 import ./trail { Trail }
 import ./wilds { Grades }
+
+// As JavaScript, the hardest wild mountains would take a phone over two seconds to make.
+const config = site.Config {
+  wasm: ["site/src/rules/wild/maker"],
+  small_wasm: ["site/src/rules/wild/maker"],
+}
 
 view Page() {
   <main class="dark" on.keydown={keys.press(event)}>

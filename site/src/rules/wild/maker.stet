@@ -41,7 +41,7 @@ table advice(grade: Grade) -> Str {
   :sheer  => "It can be done in three days, and no fewer."
 }
 
-pub fn level(wild: Wild) -> Level {
+export fn level(wild: Wild) -> Level {
   claim result.start.lenses.size == wild.grade.days and result.start.days_gone == 0
   claim needs_every_day(result.start) and opens_a_win(result.start, result.opening)
 
