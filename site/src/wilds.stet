@@ -34,7 +34,10 @@ pub view WildTools(wild: Wild) {
 
   // This waits for the whole number, since the way to 1000 leads past three real mountains.
   fn open_typed() {
-    if not @typed.is_blank() { play.open_wild(grades.numbered(wild.grade, @typed.trim())) }
+    if @typed.is_blank() { return }
+    wanted = grades.numbered(wild.grade, @typed.trim())
+    if wanted is not none { @typed = "" }
+    play.open_wild(wanted)
   }
 
   // On some phones, a tap on a button leaves the focus in the field, so its number isn't taken yet.

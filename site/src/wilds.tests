@@ -70,7 +70,7 @@ test "choosing the mountain that's open leaves its game alone" {
   choose_grade(tab, "Steep")
   follow_hint(tab)
   each(choose_grade(tab, "Steep"), enter_number(tab, "1"))
-  expect days_left(tab) == "1 day of swelling left"
+  expect days_left(tab) == "1 day of swelling left" and tab.value(css("input")) == ""
 }
 
 test "a click on the rock that takes a number doesn't also inject in the new mountain" {
