@@ -3,7 +3,12 @@
 .story h2 { font-size: 1.6rem; color: var(--ember) }
 .story .badge { margin: 0 }
 .story .advice { width: 100%; margin-top: 0.4rem; font-size: 1rem; line-height: 1.45; color: var(--cream) }
-.story .missing { margin: 0.4rem 0 0; color: #ff9d8f }
+.story .missing { margin: 0.4rem 0 0; font-size: 1rem; color: #ff9d8f }
+
+/* A press on any button can bring this message, so it takes the advice's place and moves nothing. */
+.mistyped { position: relative }
+.mistyped .advice { visibility: hidden }
+.mistyped .missing { position: absolute; bottom: 0; margin: 0 }
 
 aside { grid-area: panel; display: flex; flex-direction: column; gap: 1.5rem; padding-top: 0.6rem }
 

@@ -8,18 +8,20 @@ import ./rules/lens { Lens }
 import ./wilds { WildTools }
 
 pub view Story() {
+  is_wild = play.level.wild is not none
+
   <div class="story">
-    <hgroup>
+    <hgroup class.mistyped={is_wild and play.is_no_such_mountain}>
       <h2>{play.level.name}</h2>
-      if play.level.wild is not none and progress.is_finished(play.level.name) {
+      if is_wild and progress.is_finished(play.level.name) {
         <p class="badge success"><Icon name={icons.check}/>"Finished"</p>
       }
       <p class="advice">{play.level.advice}</p>
+      if play.is_no_such_mountain {
+        <p class="missing" role="alert">"There's no such mountain."</p>
+      }
     </hgroup>
     if play.level.wild is some(wild) { <WildTools wild={wild}/> }
-    if play.is_no_such_mountain {
-      <p class="missing" role="alert">"There's no such mountain."</p>
-    }
   </div>
 }
 

@@ -49,6 +49,15 @@ test "keys in the field don't play, and a number that names no mountain leaves t
   expect lenses(tab) == start and not tab.is_visible(no_such)
 }
 
+test "a wrong number that's taken by a click on Hint doesn't move Hint from under the mouse" {
+  tab = open_game()
+  tab.resize(each(280, 1280), 800)
+  choose_grade(tab, "Gentle")
+  tab.type(css("input"), "1000")
+  tab.click("Hint")
+  expect tab.is_visible(no_such) and tab.is_visible(role(:button, "Inject"))
+}
+
 test "the later of two choices wins" {
   tab = open_game()
   choose_grade(tab, "Sheer")
