@@ -2,7 +2,8 @@
 
 A puzzle on a 2D canvas. Push lenses of magma under a mountain, one a day, so that a marmot's broken
 tunnels line up, boulders roll into flagged hollows and a spring finds her gentians. Keep the
-boulders and the water off her meadow. There are twelve mountains, of one to three days each.
+boulders and the water off her meadow. There are twelve mountains, of one to three days each, and
+then 2,997 wild ones.
 
 Point at the rock to see an outline of tomorrow, and click to inject. With a finger or a pen, drag to
 aim and press Inject. On a keyboard, aim with the arrows and press Enter. Undo is free, and Hint
@@ -10,10 +11,11 @@ shows a winning move from where you are, or says that there's none. The browser 
 mountains you've finished, but not a game that's half played.
 
     stet run --watch    # serves the page, and needs Node 22.15 or later
-    stet test --scripts # the page tests and the pen's script need Chromium
+    stet test --scripts # the page tests and the scripts need Chromium
     stet prove
 
-It's written in Stet, whose pages are experimental. It has only been tried in Chromium.
+It's written in Stet, whose pages are experimental. It needs WebAssembly, and has only been tried in
+Chromium.
 
 ## Rules that the owner has settled
 
@@ -97,7 +99,14 @@ These hold for every mountain, and not just the twelve.
 
 **Hints**
 - The moves that the search finds do win. It finds none only if there are none, at any depth,
-  although it skips depths that play alike.
+  although it skips depths that play alike. The same goes for a search that's limited in days.
+
+**Wild mountains**
+- **Each has its grade's number of days, can be won, and can't be won in fewer. Its first hint begins
+  a win.** That's checked on every call: the page draws mountains by chance until one passes, and it's
+  the check that's proved. That one always does pass is only tested, on all 2,997.
+- Given the names that are finished, the next mountain is the grade's first unfinished one after a
+  number, going round from 999 to 1. There's none only if all 999 are finished.
 
 **The forecast** under the picture is made from these facts about the day.
 - A tunnel joins if any two of its cells were apart and will be joined, and shears if any two were
@@ -126,6 +135,15 @@ says. The one exception is that a flag's height never exceeds the room that it's
   play alike. After each win, the marmot's way home keeps to her tunnels and ends in the meadow.
 - That a first day's hint leads to a win. It's written in the level, and isn't searched for. The
   search is also compared with a search of every cell, on all twelve mountains.
+- That all 2,997 wild mountains begin as a fair puzzle should and are won by their hints, and that at
+  most a fifth of a Gentle one's moves win. The variety of each grade's first hundred. Twelve are
+  also searched at every cell for a shorter win, and twelve have every game played out.
+- That a grade and a number always give the same mountain. A fingerprint of all 2,997 is pinned in
+  maker.tests. The gate checks it on native code, and reads Sheer 417 back from the page. To check it
+  on the Wasm that the page runs, use `stet test --wasm site/src/rules/wild/maker.tests`.
+- That a wild mountain or a hint comes within two seconds. test/wild.mjs times the seven that are
+  slowest to make, and two hints. Given `--all` and a built site in SITE, it times every mountain.
+- Choosing, the address, Copy link, and the wild mountains' counts and cards.
 - That the arrow drawn on a boulder is the one that it obeys, and that each mountain's tunnels, water,
   flags, gentians, meadow and granite are drawn as they stand. The tests read sample pixels.
 - That the preview shows what the day then does: the lens, the lifted tunnels, the skyline, the
@@ -141,8 +159,15 @@ Nothing checks the scenery, or how the marmot is drawn on her way home.
 
 site/src/rules has the rules and the levels, with no vars or views. There, likeness.stet and
 proofs/solver.stet hold the proof about hints. site/src/picture paints a frame. In site/src,
-play.stet and progress.stet have the state, and the other files are the views and the input.
+play.stet, progress.stet and address.stet have the state, and the other files are the views and the
+input.
 
-Of Stet's own parts, it uses the look, icons, dialog, tooltips, shortcuts and extra/undo. The row of
-mountains isn't widgets/tabs, because the arrow keys aim the magma, and choosing a mountain throws
-away the game in progress.
+site/src/rules/wild makes a wild mountain. It draws the land and a plan of injections, sinks the
+tunnels by what the plan will lift, plays the plan, and puts flags and gentians where the boulders
+and the water went. Then fair.stet accepts it, or it's drawn again. Nearly any change in that folder,
+or to the rules, changes mountains that players have shared.
+
+Of Stet's own parts, it uses the look, icons, dialog, tooltips, toasts, shortcuts and extra/undo. The
+rows of mountains and grades aren't widgets/tabs, because the arrow keys aim the magma, and choosing
+a mountain throws away the game in progress. "There's no such mountain." isn't a toast, so that it
+stays until the player goes on.
