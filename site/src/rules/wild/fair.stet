@@ -1,5 +1,6 @@
 // Judges whether a mountain is a fair puzzle. Chance proposes them, and only this lets one through.
 import ../boulders
+import ../cell { Spot }
 import ../game { Game }
 import ../lens { Injection }
 import ../solver { wins }
@@ -60,10 +61,13 @@ fn leads_to_a_win(start: Game, opening: Injection) -> Bool {
 // Of the allowed moves on a mountain of one day, at most a fifth win.
 fn has_few_wins(start: Game) -> Bool {
   var allowed = 0, winning = 0
-  for at in start.mountain.spots(_ => true) {
-    day = start.play(Injection { lens: start.lenses[0], at }) catch _ { continue }
-    allowed += 1
-    if day.game.outcome() == :won { winning += 1 }
+  for column, cells in start.mountain.columns {
+    for row in 0..cells.size {
+      injection = Injection { lens: start.lenses[0], at: Spot { column, row } }
+      day = start.play(injection) catch _ { continue }
+      allowed += 1
+      if day.game.outcome() == :won { winning += 1 }
+    }
   }
 
   5 * winning <= allowed
