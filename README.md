@@ -136,8 +136,8 @@ says. The one exception is that a flag's height never exceeds the room that it's
 - That a first day's hint leads to a win. It's written in the level, and isn't searched for. The
   search is also compared with a search of every cell, on all twelve mountains.
 - That all 2,997 wild mountains begin as a fair puzzle should and are won by their hints, and that at
-  most a fifth of a Gentle one's moves win. The variety of each grade's first hundred. Twelve are
-  also searched at every cell for a shorter win, and twelve have every game played out.
+  most a fifth of a Gentle one's moves win. The variety of each grade's first hundred. Four of each
+  grade are also searched at every cell for a shorter win, and four have every game played out.
 - That a grade and a number always give the same mountain. A fingerprint of all 2,997 is pinned in
   maker.tests. The gate checks it on native code, and reads Sheer 417 back from the page. To check it
   on the Wasm that the page runs, use `stet test --wasm site/src/rules/wild/maker.tests`.
