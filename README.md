@@ -7,8 +7,8 @@ then 2,997 wild ones.
 
 Point at the rock to see an outline of tomorrow, and click to inject. With a finger or a pen, drag to
 aim and press Inject. On a keyboard, aim with the arrows and press Enter. Undo is free, and Hint
-shows a winning move from where you are, or says that there's none. The browser remembers which
-mountains you've finished, but not a game that's half played.
+shows where the lens that you've picked should go today, or says why it can't. The browser remembers
+which mountains you've finished, but not a game that's half played.
 
     stet run --watch    # serves the page, and needs Node 22.15 or later
     stet test --scripts # the page tests and the scripts need Chromium
@@ -16,6 +16,13 @@ mountains you've finished, but not a game that's half played.
 
 It's written in Stet, whose pages are experimental. It needs WebAssembly, and has only been tried in
 Chromium.
+
+## A question for the owner
+
+What should Hint do when the mountain can be won, but not with the picked lens today? That's how
+mountains 8 and 10 begin, and 167 wild ones, such as Steep 20. For now it leaves the lens picked,
+marks nothing, and names a lens that can go today, without giving away its place. So following the
+hints still wins, but can mean picking the lens that they name.
 
 ## Rules that the owner has settled
 
@@ -26,6 +33,24 @@ Chromium.
 - A half-played game isn't kept. A reload, Restart or another mountain drops it without asking.
 - A spring's tie goes by columns from the source, and then to the left.
 - The forecast reports every join and shear, whether or not the marmot can reach it.
+- Four tunnel cells in a square are drawn as one open chamber, lit or dark.
+
+## Hints
+
+**These must always hold.**
+- Asking for a hint uses no day, and changes nothing in the mountain.
+- The same position and the same picked lens always get the same hint.
+
+Hint, or the H key, answers for the picked lens and leaves that very one picked, even beside another
+of its shape. Each day begins with the first lens picked. There are three answers.
+- If a win begins with that lens today, it marks such a place and aims there.
+- If a win only begins with another, it says so, as in "The Blister has no good place today. Pick the
+  Sill, and ask again."
+- If there's no win, it says "This mountain can't be finished from here. Undo a day."
+
+Picking a lens of another shape takes away the mark, and the aim if it's on the mark, or else the
+advice to pick another lens. They stay away until Hint is pressed again. Picking a lens of the same
+shape keeps them.
 
 ## Wild mountains
 
