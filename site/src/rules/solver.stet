@@ -48,6 +48,30 @@ pub fn solve_within(game: Game, days: Int) -> List<Injection>? {
   none
 }
 
+// Returns a place for the lens that begins a win, or none if no win begins with that lens.
+pub fn place_for(game: Game, lens: Lens) -> Injection? {
+  require game.lenses.has(lens)
+  claim if result is some(first) { first.lens == lens and opens_a_win(game, first) }
+  claim if result is none {
+    every moves: List<Injection> { not (begins_with(moves, lens) and wins(game, moves)) }
+  }
+
+  if game.outcome() != :playing { return none }
+  (days, options) = (game.lenses.size, choices_of(game.mountain, lens))
+  for at, injection in options {
+    invariant every tried in options[..at] { is_dead_end(game, tried, days) }
+
+    day = game.play(injection) catch _ { panic("a choice is never refused") }
+    if solve_within(day.game, days - 1) is some(rest) {
+      prove wins(game, [injection] + rest)
+      return injection
+    }
+  }
+
+  proof dead_ends_open_no_win(game, lens)
+  none
+}
+
 // The injections that are allowed, with just one from each run of depths that all play alike.
 pub fn choices(game: Game) -> List<Injection> {
   claim every injection: Injection {
@@ -108,4 +132,12 @@ pub spec fn wins(game: Game, moves: [Injection]) -> Bool {
   first = moves.first() else return standing(game) == :won
   day = next_day(game, first) else return false
   standing(game) == :playing and wins(day.game, moves[1..])
+}
+
+pub spec fn opens_a_win(start: Game, opening: Injection) -> Bool {
+  any moves: List<Injection> { moves.first() == opening and wins(start, moves) }
+}
+
+pub spec fn begins_with(moves: [Injection], lens: Lens) -> Bool {
+  moves.size > 0 and moves[0].lens == lens
 }

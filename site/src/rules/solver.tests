@@ -15,7 +15,7 @@ pub fn every_day(game: Game) -> List<Day> {
   days
 }
 
-fn can_win(game: Game) -> Bool {
+pub fn can_win(game: Game) -> Bool {
   if game.outcome() != :playing { return game.outcome() == :won }
   every_day(game).any(day => can_win(day.game))
 }
@@ -48,6 +48,30 @@ test "after any first day, the solver agrees with a search of every cell" {
   }
 
   expect wins > 0 and losses > 0
+}
+
+test "a lens has a place exactly when a search of every cell finds one, and that place wins" {
+  set_time_limit(120s)
+  start = levels.all[each(0..8)].start
+  for lens in start.lenses {
+    good = every_day(start)
+      .filter(day => day.injection.lens == lens and can_win(day.game))
+      .map(day => day.injection)
+    match place_for(start, lens) {
+      some(injection) => expect good.has(injection)
+      none => expect good.is_empty()
+    }
+  }
+}
+
+test "a lens that has to wait for another has no place" {
+  garden = levels.all[7].start
+  expect place_for(garden, :blister) is none and place_for(garden, :dome) is not none
+}
+
+test "no lens has a place in a game that's over" {
+  roomy = Game { ..levels.all[0].start, lenses: [:blister, :dome] }
+  expect place_for(roomy.play(levels.all[0].opening).game, :blister) is none
 }
 
 test "a solution wins when it's played" {

@@ -15,6 +15,15 @@ spec fn is_dead_end(game: Game, injection: Injection, days: Int) -> Bool {
   next_day(game, injection) is some(day) and is_hopeless(day.game, days - 1)
 }
 
+// Every move that's tried with this lens is a dead end.
+spec fn are_dead_ends(game: Game, lens: Lens, days: Int) -> Bool {
+  every injection: Injection {
+    if injection.lens == lens and is_kept(game.mountain, injection) {
+      is_dead_end(game, injection, days)
+    }
+  }
+}
+
 // A lens is skipped if it also fits one row up, past plain rock.
 spec fn is_kept(mountain: Mountain, injection: Injection) -> Bool {
   fits(mountain, injection)
@@ -74,14 +83,37 @@ proof fn dead_ends_are_hopeless(game: Game, days: Int) {
   } by {
     if play_alike(game, other) and moves.size <= days and wins(other, moves) {
       likeness.same_outcome(game, other)
-      likeness.same_fit(game.mountain, other.mountain, moves[0])
-      has_stand_in(game.mountain, moves[0], moves[0])
-      prove every high: Injection {
-        not (stands_in(game.mountain, high, moves[0]) and is_dead_end(game, high, days))
-      } by {
-        if stands_in(game.mountain, high, moves[0]) and is_dead_end(game, high, days) {
-          stand_in_loses(game, other, high, moves, days)
-        }
+      first_lens_loses(game, other, moves, days)
+    }
+  }
+}
+
+// The same goes for the moves of one lens.
+proof fn dead_ends_open_no_win(game: Game, lens: Lens) {
+  require standing(game) == :playing
+  require are_dead_ends(game, lens, game.lenses.size)
+  claim every moves: List<Injection> { not (begins_with(moves, lens) and wins(game, moves)) }
+
+  prove every moves: List<Injection> { not (begins_with(moves, lens) and wins(game, moves)) } by {
+    if begins_with(moves, lens) and wins(game, moves) {
+      first_lens_loses(game, game, moves, game.lenses.size)
+    }
+  }
+}
+
+proof fn first_lens_loses(game: Game, other: Game, moves: List<Injection>, days: Int) {
+  require play_alike(game, other) and 0 < moves.size <= days
+  require are_dead_ends(game, moves[0].lens, days)
+  claim not wins(other, moves)
+
+  if wins(other, moves) {
+    likeness.same_fit(game.mountain, other.mountain, moves[0])
+    has_stand_in(game.mountain, moves[0], moves[0])
+    prove every high: Injection {
+      not (stands_in(game.mountain, high, moves[0]) and is_dead_end(game, high, days))
+    } by {
+      if stands_in(game.mountain, high, moves[0]) and is_dead_end(game, high, days) {
+        stand_in_loses(game, other, high, moves, days)
       }
     }
   }

@@ -3,7 +3,7 @@ import ../boulders
 import ../cell { Spot }
 import ../game { Game }
 import ../lens { Injection }
-import ../solver { wins }
+import ../solver { opens_a_win, wins }
 import ./land { is_dip }
 
 // `opening` has to be the first day of a win.
@@ -20,10 +20,6 @@ pub spec fn needs_every_day(start: Game) -> Bool {
   every moves: List<Injection> {
     if wins(start, moves) { moves.size == start.lenses.size }
   }
-}
-
-pub spec fn opens_a_win(start: Game, opening: Injection) -> Bool {
-  any moves: List<Injection> { moves.first() == opening and wins(start, moves) }
 }
 
 // All is at rest and the meadow is unharmed, but none of the goals is near.

@@ -8,8 +8,9 @@ import ../cell { Feature, Spot }
 import ../game { Game }
 import ../lens { Injection, Lens }
 import ../levels { Level }
+import ../solver { opens_a_win }
 import ../spring
-import ./fair { is_fair, needs_every_day, opens_a_win }
+import ./fair { is_fair, needs_every_day }
 import ./grades { Grade, Wild }
 import ./land { Land, width }
 import ./plan { Stroke }
