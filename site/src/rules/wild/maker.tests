@@ -2,6 +2,7 @@
 import codec
 import sha256
 import ../boulders
+import ../hints { hinted_endings }
 import ../solver { every_day }
 import ../spring
 
@@ -35,15 +36,10 @@ fn expect_fair_start(start: Game) {
   expect ids.size > 0 and Set.of(ids).size == ids.size
 }
 
-// The first hint is the opening, and each of the others is the first move that the solver finds.
 fn expect_hints_to_win(made: Level) {
-  var game = made.start.play(made.opening).game
-  while not game.lenses.is_empty() {
-    expect game.outcome() == :playing
-    game = game.play(solver.solve(game)?.first() else panic("there's no hint")).game
-  }
-
-  expect game.outcome() == :won
+  endings = hinted_endings(made, made.start)
+  expect endings.size > 0
+  for game in endings { expect game.outcome() == :won and game.lenses.is_empty() }
 }
 
 fn expect_few_wins(start: Game) {
