@@ -51,8 +51,20 @@ pub fn caption(tab: BrowserTab) -> Text { tab.texts(css(".caption p")).join("") 
 pub fn title(tab: BrowserTab) -> Text { tab.texts(css(".story h2")).join("") }
 pub fn days_left(tab: BrowserTab) -> Text { tab.texts(css(".days")).join("").lower_ascii() }
 
+pub fn picked(tab: BrowserTab) -> Text { tab.texts(css(".lens[aria-pressed=true] b")).join("") }
+
+// Lenses count from 1.
+pub fn pick(tab: BrowserTab, position: Int) { tab.click(css(".lens:nth-child({position})")) }
+
+// If the hint says to pick another lens and ask again, this does so.
 pub fn follow_hint(tab: BrowserTab) {
   tab.click("Hint")
+  if lenses(tab).find_where(lens => caption(tab).contains("Pick the {lens.cut(' ').0},"))
+      is some(at) {
+    pick(tab, at + 1)
+    tab.click("Hint")
+  }
+
   tab.click("Inject")
   wait(6s)
 }

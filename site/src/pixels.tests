@@ -1,10 +1,11 @@
 // Reads things back from the canvas, for the tests that compare the picture with the game.
 import test_tabs { BrowserTab, TestColor, css, wait }
-import ./helpers { open_game }
+import ./helpers { open_at, open_game }
 import ./rules/boulders { Side }
 import ./rules/cell { Spot }
 import ./rules/game { Game }
 import ./rules/spring
+import ./rules/wild/grades { Wild }
 
 pub const white = (255, 255, 255)
 pub const lit = (255, 233, 184)
@@ -12,9 +13,14 @@ pub const unlit = (26, 17, 20)
 const full = (47, 168, 245)
 const dry = (111, 130, 150)
 
+pub fn open_full_size(mountain: Int) -> BrowserTab { at_full_size(open_game(mountain: mountain)) }
+
+pub fn open_wild_full_size(wild: Wild) -> BrowserTab {
+  at_full_size(open_at("/?wild={wild.slug()}"))
+}
+
 // At this size a cell is 40 pixels, so that thin lines fall on whole pixels.
-pub fn open_full_size(mountain: Int) -> BrowserTab {
-  tab = open_game(mountain: mountain)
+fn at_full_size(take tab: BrowserTab) -> BrowserTab {
   tab.resize(1400, 834)
   wait(300ms)
   expect tab.bounding_box(css("canvas")).width == 960.0

@@ -8,17 +8,15 @@ import ./picture/scene { Scene }
 import ./progress
 import ./rules/cell { Spot }
 import ./rules/game { Day, Game }
+import ./rules/hints { Hint }
 import ./rules/lens { Injection }
 import ./rules/levels { Level }
 import ./rules/mountain { Refusal }
-import ./rules/solver
 import ./rules/wild/grades { Grade, Wild }
 import ./rules/wild/maker
 
 // What would happen if the player injected where they're aiming.
 pub type Forecast = allowed(Day) | refused(Injection, Refusal)
-
-pub type Hint = winning_move(Injection) | dead_end
 
 pub var level = first_level()
 pub var current = @level.start
@@ -84,29 +82,28 @@ pub fn nudge(across: Int, up: Int) {
 }
 
 pub fn choose(position: Int) {
-  if @can_move and position < @current.lenses.size { @chosen = position }
+  if not @can_move or position >= @current.lenses.size { return }
+  if @current.lenses[position] != @current.lenses[@chosen] { drop_lens_hint() }
+  @chosen = position
 }
 
 pub fn choose_next() {
-  if @can_move { @chosen = (@chosen + 1) % @current.lenses.size }
+  if @can_move { choose((@chosen + 1) % @current.lenses.size) }
 }
 
-// A hint takes up the right lens and aims it, and leaves the injecting to the player.
+// An aim that stayed on the mark would preview the next lens there, as if that were its place. A
+// dead end is one for every lens, so that hint stays.
+fn drop_lens_hint() {
+  if @hint is some(:winning_move(injection)) and @aim == injection.at { @aim = none }
+  if @hint != :dead_end { @hint = none }
+}
+
+// A hint aims the chosen lens, and leaves the injecting to the player.
 pub fn give_hint() {
   if not @can_move { return }
-  next = if @current.days_gone == 0 {
-    some(@level.opening)
-  } else {
-    solver.solve(@current)?.first()
-  }
-
-  @aim = next?.at
-  if next is some(injection) {
-    @hint = :winning_move(injection)
-    @chosen = @current.lenses.find(injection.lens) else panic("a hint uses a lens that's left")
-  } else {
-    @hint = :dead_end
-  }
+  known = if @current.days_gone == 0 { some(@level.opening) } else { none }
+  @hint = hints.for_lens(@current, @current.lenses[@chosen], known)
+  drop_aim()
 }
 
 pub fn inject() {

@@ -1,5 +1,5 @@
-import test_tabs { css, wait }
-import ./helpers { caption, follow_hints, open_game }
+import test_tabs { BrowserTab, css, role, wait }
+import ./helpers { caption, days_left, follow_hints, open_at, open_game, pick, picked }
 
 with test_tabs
 
@@ -56,4 +56,105 @@ test "a mouse that only crosses the picture leaves it as it was, with any hint o
     tab.hover(css("h1"))
     expect tab.texts(css(".caption")) == before
   }
+}
+
+const no_aim = "Pick a spot in the rock, and inject magma there."
+
+// True if the line is about this place, at one of these depths.
+fn is_aimed(tab: BrowserTab, place: Str, depths: [Int]) -> Bool {
+  depths.any(depth => caption(tab).starts_with("{place}, {depth} deep:"))
+}
+
+test "a hint leaves the picked lens picked, aims it, and costs no day" {
+  tab = open_at("/?wild=steep-1")
+  expect picked(tab) == "Blister"
+  tab.click("Hint")
+  expect picked(tab) == "Blister" and is_aimed(tab, "Blister in column 17", [7, 8, 9])
+  expect days_left(tab) == "2 days of swelling left" and tab.is_disabled("Undo")
+  tab.click("Inject")
+  wait(6s)
+  tab.click("Hint")
+  tab.click("Inject")
+  wait(6s)
+  expect tab.is_visible("The marmot is home")
+}
+
+test "each lens has its own hint, which is the same whenever it's asked for" {
+  tab = open_at("/?wild=steep-1")
+  pick(tab, 2)
+  tab.click("Hint")
+  expect is_aimed(tab, "Sill in column 9", [7, 8])
+  first = caption(tab)
+  pick(tab, 1)
+  expect caption(tab) == no_aim and not tab.is_visible(role(:button, "Inject"))
+  tab.click("Hint")
+  expect is_aimed(tab, "Blister in column 17", [7, 8, 9])
+  pick(tab, 2)
+  tab.click("Hint")
+  expect caption(tab) == first
+}
+
+test "H answers for the lens that L has picked" {
+  tab = open_game(mountain: 12)
+  tab.press("h")
+  expect is_aimed(tab, "Blister in column 6", [8, 9, 10])
+  tab.press("l")
+  expect caption(tab) == no_aim
+  tab.press("h")
+  expect is_aimed(tab, "Sill in column 7", [8, 9, 10])
+  for key in ["l", "h"] { tab.press(key) }
+  expect is_aimed(tab, "Dome in column 13", [1])
+}
+
+test "a second day begins with the first lens, and its hint goes by the picked one too" {
+  tab = open_at("/?wild=sheer-4")
+  tab.click("Hint")
+  expect is_aimed(tab, "Blister in column 9", [7])
+  tab.click("Inject")
+  wait(6s)
+  expect picked(tab) == "Sill"
+  tab.click("Hint")
+  expect is_aimed(tab, "Sill in column 13", [10, 11])
+  pick(tab, 2)
+  tab.click("Hint")
+  expect picked(tab) == "Dome" and is_aimed(tab, "Dome in column 11", [1, 2, 3, 4])
+}
+
+test "of two lenses with one shape, a hint leaves the player's picked, and serves for both" {
+  tab = open_at("/?wild=steep-2")
+  pick(tab, 2)
+  tab.click("Hint")
+  expect tab.count(css(".lens:nth-child(2)[aria-pressed=true]")) == 1
+  expect is_aimed(tab, "Blister in column 18", [9])
+  pick(tab, 1)
+  expect tab.count(css(".lens:nth-child(1)[aria-pressed=true]")) == 1
+  expect is_aimed(tab, "Blister in column 18", [9])
+}
+
+test "an aim that the player has moved off the mark stays when another lens is picked" {
+  tab = open_game(mountain: 5)
+  for key in ["h", "down", "l"] { tab.press(key) }
+  expect is_aimed(tab, "Dome in column 11", [9])
+}
+
+test "a lens that can't go today stays picked, and the hint names one that can" {
+  tab = open_at("/?wild=steep-20")
+  tab.press("up")
+  tab.click("Hint")
+  expect caption(tab) == "The Sill has no good place today. Pick the Dome, and ask again."
+  expect picked(tab) == "Sill" and not tab.is_visible(role(:button, "Inject"))
+  pick(tab, 2)
+  expect caption(tab) == no_aim
+  pick(tab, 1)
+  follow_hints(tab)
+  expect tab.is_visible("The marmot is home")
+}
+
+test "a dead end is one for every lens" {
+  tab = open_game(mountain: 9)
+  helpers.inject(tab, 2, 0)
+  tab.click("Hint")
+  pick(tab, 2)
+  expect picked(tab) == "Dome"
+  expect caption(tab) == "This mountain can't be finished from here. Undo a day."
 }

@@ -46,6 +46,8 @@ fn guidance() -> Text {
     some(:allowed(day)) => words.forecast(play.current, day)
     some(:refused(_, reason)) => words.refusal(reason)
     none if play.hint == :dead_end => "This mountain can't be finished from here. Undo a day."
+    none if play.hint is some(:other_lens(other)) =>
+      words.other_lens(play.current.lenses[play.chosen], other)
     none if play.can_move => "Pick a spot in the rock, and inject magma there."
     none => ""
   }

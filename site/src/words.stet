@@ -1,6 +1,7 @@
 // The sentences that tell the player what a move would do, and what went wrong.
 import ./rules/changes { Changes }
 import ./rules/game { Day, Game, Mishap }
+import ./rules/lens { Lens }
 import ./rules/mountain { Refusal }
 
 pub table refusal(reason: Refusal) -> Str {
@@ -15,6 +16,10 @@ pub table mishap(what: Mishap) -> Str {
   :crushed     => "A boulder hit the meadow"
   :flooded     => "The meadow is flooded"
   :out_of_days => "The days have run out"
+}
+
+pub fn other_lens(picked: Lens, other: Lens) -> Text {
+  "The {picked.title} has no good place today. Pick the {other.title}, and ask again."
 }
 
 pub fn forecast(before: Game, day: Day) -> Text {

@@ -8,8 +8,8 @@ import ./game { Game }
 import ./lens { Injection }
 import ./wild/grades { Wild }
 
-// `opening` is the first day of a win. It saves the hint from its longest search. `wild` is none
-// for the twelve.
+// `opening` is the first day of a win. It saves the hint a search when its lens is picked. `wild`
+// is none for the twelve.
 pub data Level { name: Text, advice: Text, start: Game, opening: Injection, wild: Wild? = none }
 
 pub const all: List<Level> = [
