@@ -2,12 +2,13 @@
 // Times wild mountains and their hints on the built page, and has the browser refuse to copy a link.
 // A page test has neither a real clock nor a clipboard that refuses.
 //
-// It takes the mountains that are slowest to make. With --all it opens every one, in a few minutes.
+// It takes the mountains that are slowest to make or to hint at. With --all it opens every one, and
+// asks for each lens's first hint, in several minutes.
 import assert from "node:assert/strict"
 import { setTimeout as sleep } from "node:timers/promises"
 import { evaluate, read, send, withPage } from "./chromium.mjs"
 
-const slowest = { Gentle: [903, 80], Steep: [770, 392], Sheer: [649, 242, 640] }
+const slowest = { Gentle: [903, 80], Steep: [770, 392], Sheer: [649, 242, 640, 414, 224, 853, 451] }
 const every = Array.from({ length: 999 }, (_, index) => index + 1)
 
 const button = label => `[...document.querySelectorAll("button")].find(it => it.textContent.trim().startsWith("${label}"))`
@@ -29,19 +30,29 @@ async function open(grade, number) {
   return within2s(() => press("Go"), ".story h2", new RegExp(`^${grade} ${number}$`))
 }
 
-const hint = () => within2s(() => press("Hint"), ".caption p", /in column|can't be finished/)
+const hint = () => within2s(() => press("Hint"), ".caption p", /in column|no good place|can't be finished/)
+
+// Returns the longest that any lens's hint took.
+async function hintEachLens() {
+  let longest = 0
+  for (const title of new Set(await evaluate(`[...document.querySelectorAll(".lens b")].map(it => it.textContent.trim())`))) {
+    await press(title)
+    longest = Math.max(longest, await hint())
+  }
+  return longest
+}
 
 await withPage("/?wild=steep-2", async () => {
   for (const [grade, numbers] of Object.entries(slowest)) {
     await press(grade)
-    let longest = 0
+    let longest = 0, longestHint = 0
     for (const number of process.argv.includes("--all") ? every : numbers) {
       longest = Math.max(longest, await open(grade, number))
+      longestHint = Math.max(longestHint, await hintEachLens())
     }
-    console.log(`A ${grade} mountain took up to ${longest} ms.`)
+    console.log(`A ${grade} mountain took up to ${longest} ms, and its first hint up to ${longestHint} ms.`)
   }
 
-  // The longest search for a hint is on a Sheer mountain's second day.
   await open("Sheer", 417)
   await hint()
   await press("Inject")

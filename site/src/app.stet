@@ -7,9 +7,9 @@ import ./stage { Stage }
 import ./trail { Trail }
 import ./wilds { Grades }
 
-// As JavaScript, the hardest wild mountains would take a phone over two seconds to make.
+// As JavaScript, the hardest wild mountains and hints would take a phone over two seconds.
 const config = site.Config {
-  wasm: ["site/src/rules/wild/maker"],
+  wasm: ["site/src/rules/hints", "site/src/rules/wild/maker"],
   small_wasm: ["site/src/rules/wild/maker"],
 }
 

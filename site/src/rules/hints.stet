@@ -8,7 +8,7 @@ import ./solver { begins_with, opens_a_win, wins }
 pub type Hint = winning_move(Injection) | other_lens(Lens) | dead_end
 
 // `known` is a move that begins a win from here, if the caller has one. It saves a search.
-pub fn for_lens(game: Game, lens: Lens, known: Injection?) -> Hint {
+export fn for_lens(game: Game, lens: Lens, known: Injection?) -> Hint {
   require game.lenses.has(lens)
   spec is_known_right = if known is some(opening) { opens_a_win(game, opening) }
 
