@@ -58,6 +58,11 @@ view Rules() {
       "shear, how many boulders would roll, and what would happen to the spring, the gentians and "
       "the meadow."
     </dd>
+    <dt>"Hint"</dt>
+    <dd>
+      "Hint goes by the lens that you've picked, and marks where it should go today. If that lens "
+      "has no good place today, it names one that has. Asking costs no day."
+    </dd>
     <dt>"Wild mountains"</dt>
     <dd>
       "Beyond the twelve, the page makes mountains of its own. Gentle ones have one day, Steep two "

@@ -150,6 +150,12 @@ test "a lens that can't go today stays picked, and the hint names one that can" 
   expect tab.is_visible("The marmot is home")
 }
 
+test "the help says that Hint goes by the picked lens" {
+  tab = open_game()
+  tab.click("How to play")
+  expect tab.has_text(css(".rules"), "Hint goes by the lens that you've picked")
+}
+
 test "a dead end is one for every lens" {
   tab = open_game(mountain: 9)
   helpers.inject(tab, 2, 0)
