@@ -66,13 +66,15 @@ fn expect_tunnels(tab: BrowserTab, game: Game) {
       == (burrow.has(spot), tunnels.has(spot) and not burrow.has(spot))
   }
 
-  // There's a way through each edge that two cells share, and none through any other, or a corner.
+  // There's a way through each edge that two cells share, and none through any other. A corner is
+  // open only in the middle of four.
   for spot in tunnels {
     for (right, up) in [(1, 0), (0, 1), (1, 1), (1, -1)] {
       next = Spot { column: spot.column + right, row: spot.row + up }
       if next.row >= game.mountain.columns[next.column].size { continue }
       is_through = [lit, unlit].has(probe(tab, spot, 20 * right, 20 * up))
-      expect is_through == (tunnels.has(next) and right * up == 0)
+      around = [next, Spot { ..spot, column: next.column }, Spot { ..spot, row: next.row }]
+      expect is_through == around.all(other => tunnels.has(other))
     }
   }
 }

@@ -1,8 +1,13 @@
 // This reads each mountain's whole picture back, and compares it with the game.
-import test_tabs { open_blank_tab, wait }
+import test_tabs { BrowserTab, open_blank_tab, wait }
 import ../helpers { color }
-import ../pixels { cells_of, expect_picture, lit, open_full_size, probe, unlit }
+import ../pixels {
+  cells_of, expect_picture, lit, open_full_size, open_wild_full_size, probe, unlit,
+}
+import ../rules/cell { Spot }
 import ../rules/levels
+import ../rules/wild/grades { Wild }
+import ../rules/wild/maker
 
 with test_tabs
 
@@ -21,6 +26,35 @@ test "every mountain is drawn as it stands" {
   for room in start.mountain.spots(feature => feature is :pup | :larder) {
     expect not [lit, unlit].has(probe(tab, room, 0, -5))
   }
+}
+
+// Compares all that's between the middles of four cells, from the one at the lower left.
+fn expect_chamber(tab: BrowserTab, corner: Spot, shade: (Int, Int, Int)) {
+  for right in 0..=40 by 4 {
+    for up in 0..=40 by 4 { expect probe(tab, corner, right, up) == shade }
+  }
+}
+
+test "four tunnel cells in a square are one dark chamber, and a cell's corners stay apart" {
+  set_time_limit(120s)
+  wild = Wild { grade: :gentle, number: 2 }
+  (tab, level) = (open_wild_full_size(wild), maker.level(wild))
+  expect_chamber(tab, Spot { column: 15, row: 3 }, unlit)
+  lone = Spot { column: 11, row: 3 }
+  expect probe(tab, lone, 0, 0) == unlit
+  for (right, up) in [(-20, -20), (-20, 20), (20, -20), (20, 20)] {
+    expect not [lit, unlit].has(probe(tab, lone, right, up))
+  }
+
+  expect_picture(tab, level.start)
+}
+
+test "a chamber that the marmot can walk to is lit all through" {
+  set_time_limit(120s)
+  wild = Wild { grade: :gentle, number: 77 }
+  tab = open_wild_full_size(wild)
+  expect_chamber(tab, Spot { column: 18, row: 3 }, lit)
+  expect_picture(tab, maker.level(wild).start)
 }
 
 test "a picture that's 300 pixels wide has its lowest rows" {

@@ -74,7 +74,7 @@ fn paint_lifted_tunnels(pen: Pen, day: Day) {
   }
 
   brush.stroke(pen, "rgb(255 255 255 / 0.8)", 2.0)
-  tunnels.trace_passage(pen, lifted.map(layout.center_of), 15.0)
+  tunnels.trace_tunnels(pen, lifted.map(layout.center_of), 15.0)
   brush.fill(pen, "rgb(255 255 255 / 0.7)")
 }
 

@@ -13,12 +13,27 @@ const unlit = "#1a1114"
 
 pub fn paint(pen: Pen, scene: Scene) {
   cells = scene.game.mountain.spots(feature => feature.is_tunnel).map(spot => scene.center_of(spot))
-  trace_passage(pen, cells, 18.0)
+  trace_tunnels(pen, cells, 18.0)
   brush.fill(pen, wall)
-  trace_passage(pen, cells, 14.5)
+  trace_tunnels(pen, cells, 14.5)
   brush.fill(pen, unlit)
-  trace_passage(pen, scene.game.burrow().map(spot => scene.center_of(spot)), 14.5)
+  trace_tunnels(pen, scene.game.burrow().map(spot => scene.center_of(spot)), 14.5)
   brush.fill(pen, lit)
+}
+
+// The same as a passage, but four cells in a square are one chamber. It narrows and closes with the
+// bridges above and below it.
+pub fn trace_tunnels(pen: Pen, centers: [Point], radius: F64) {
+  trace_passage(pen, centers, radius)
+  uppers = centers.filter(center => centers.any(other => is_just_below(other - center)))
+  for upper in uppers {
+    for other in uppers {
+      gap = other - upper
+      if is_bridged(gap, radius) {
+        pen.rect(upper.x, max(upper.y, other.y), cell_size, cell_size - gap.y.abs())
+      }
+    }
+  }
 }
 
 // Begins a path with a rounded square for each cell, and a bridge wherever two share an edge. As
@@ -29,14 +44,21 @@ pub fn trace_passage(pen: Pen, centers: [Point], radius: F64) {
     pen.round_rect(center.x - radius, center.y - radius, 2.0 * radius, 2.0 * radius, radius * 0.7)
     for other in centers {
       gap = other - center
-      if (gap.x - cell_size).abs() < 1.0 and gap.y.abs() < radius {
+      if is_bridged(gap, radius) {
         pen.rect(center.x, max(center.y, other.y) - radius, cell_size, 2.0 * radius - gap.y.abs())
-      } else if gap.x.abs() < 1.0 and (gap.y - cell_size).abs() < 1.0 {
+      } else if is_just_below(gap) {
         pen.rect(center.x - radius, center.y, 2.0 * radius, cell_size)
       }
     }
   }
 }
+
+// `gap` leads from one cell's middle to another's. A bridge runs to the right.
+fn is_bridged(gap: Point, radius: F64) -> Bool {
+  (gap.x - cell_size).abs() < 1.0 and gap.y.abs() < radius
+}
+
+fn is_just_below(gap: Point) -> Bool { gap.x.abs() < 1.0 and (gap.y - cell_size).abs() < 1.0 }
 
 pub fn paint_rooms(pen: Pen, scene: Scene, seconds: F64) {
   burrow = scene.game.burrow()
