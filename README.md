@@ -125,9 +125,14 @@ These hold for every mountain, and not just the twelve.
 **Hints**
 - The moves that the search finds do win. It finds none only if there are none, at any depth,
   although it skips depths that play alike. The same goes for a search that's limited in days.
+- **A hint's mark is for the lens that it was asked about, and begins a win.** There's no mark only if
+  no win begins with that lens. A lens that's named in its place does begin one, and a hint never
+  calls a game a dead end if it can be won.
+- On a first day, the hint may use the opening that comes with the mountain, and takes it on trust.
+  That it begins a win is checked for a wild mountain, as below, and only tested for the twelve.
 
 **Wild mountains**
-- **Each has its grade's number of days, can be won, and can't be won in fewer. Its first hint begins
+- **Each has its grade's number of days, can be won, and can't be won in fewer. Its opening begins
   a win.** That's checked on every call: the page draws mountains by chance until one passes, and it's
   the check that's proved. That one always does pass is only tested, on all 2,997.
 - Given the names that are finished, the next mountain is the grade's first unfinished one after a
@@ -158,19 +163,23 @@ says. The one exception is that a flag's height never exceeds the room that it's
   with a clear meadow, and can be won.
 - That no day hangs or panics. Every game on the twelve mountains is played out, but for depths that
   play alike. After each win, the marmot's way home keeps to her tunnels and ends in the meadow.
-- That a first day's hint leads to a win. It's written in the level, and isn't searched for. The
-  search is also compared with a search of every cell, on all twelve mountains.
-- That all 2,997 wild mountains begin as a fair puzzle should and are won by their hints, and that at
-  most a fifth of a Gentle one's moves win. The variety of each grade's first hundred. Four of each
-  grade are also searched at every cell for a shorter win, and four have every game played out.
+- That the hints win all twelve mountains and all 2,997 wild ones, whichever lens is picked on each
+  day. The search is also compared with a search of every cell, on all twelve.
+- That Hint asks about the picked lens, leaves it picked, costs no day and answers the same again, and
+  that the mark goes or stays when another lens is picked.
+- That all 2,997 wild mountains begin as a fair puzzle should, and that at most a fifth of a Gentle
+  one's moves win. The variety of each grade's first hundred. Four of each grade are also searched at
+  every cell for a shorter win, and four have every game played out.
 - That a grade and a number always give the same mountain. A fingerprint of all 2,997 is pinned in
   maker.tests. The gate checks it on native code, and reads Sheer 417 back from the page. To check it
   on the Wasm that the page runs, use `stet test --wasm site/src/rules/wild/maker.tests`.
-- That a wild mountain or a hint comes within two seconds. test/wild.mjs times the seven that are
-  slowest to make, and two hints. Given `--all` and a built site in SITE, it times every mountain.
+- That a wild mountain or a hint comes within two seconds. test/wild.mjs times the eleven that are
+  slowest to make or to hint at, each lens's first hint on those, and one second day's hint. Given
+  `--all` and a built site in SITE, it does so for every mountain.
 - Choosing, the address, Copy link, and the wild mountains' counts and cards.
 - That the arrow drawn on a boulder is the one that it obeys, and that each mountain's tunnels, water,
-  flags, gentians, meadow and granite are drawn as they stand. The tests read sample pixels.
+  flags, gentians, meadow and granite are drawn as they stand, and that a chamber is open, lit or
+  dark. The tests read sample pixels.
 - That the preview shows what the day then does: the lens, the lifted tunnels, the skyline, the
   stream and each boulder's trail. That's read back for eleven days, on four of the mountains.
 - That the picture and Inject fit on the screen together, in windows from 280 by 240 up, and that
@@ -182,10 +191,10 @@ Nothing checks the scenery, or how the marmot is drawn on her way home.
 
 ## The code
 
-site/src/rules has the rules and the levels, with no vars or views. There, likeness.stet and
-proofs/solver.stet hold the proof about hints. site/src/picture paints a frame. In site/src,
-play.stet, progress.stet and address.stet have the state, and the other files are the views and the
-input.
+site/src/rules has the rules and the levels, with no vars or views. There, hints.stet says what Hint
+answers, and likeness.stet and proofs/solver.stet prove that its search misses no win.
+site/src/picture paints a frame. In site/src, play.stet, progress.stet and address.stet have the
+state, and the other files are the views and the input.
 
 site/src/rules/wild makes a wild mountain. It draws the land and a plan of injections, sinks the
 tunnels by what the plan will lift, plays the plan, and puts flags and gentians where the boulders
