@@ -19,7 +19,7 @@ await once(server, "listening")
 const chromium = spawn(
   process.env.CHROME_PATH ?? "chromium",
   ["--headless", "--no-sandbox", "--remote-debugging-pipe", "--window-size=1280,900"],
-  { stdio: ["ignore", "ignore", "ignore", "pipe", "pipe"], timeout: 600_000 },
+  { stdio: ["ignore", "ignore", "ignore", "pipe", "pipe"], timeout: process.argv.includes("--all") ? 3_600_000 : 600_000 },
 )
 const waiting = new Map()
 let unread = "", sessionId
