@@ -99,15 +99,16 @@ These hold for every mountain, and not just the twelve.
 - An injection is refused exactly when it would leave the picture, have no rock above one of its
   columns, make a column taller than 15, begin in granite or touch a tunnel. Fresh magma never shares
   an edge with a tunnel.
-- A day leaves the injected mountain, and uses up just that lens. The meadow, the hollows and the
-  gentians keep their columns.
+- A day changes the rock only by its injection, and uses up just that lens. The meadow, the hollows
+  and the gentians keep their columns.
 
 **Boulders**
 - **Each step that a boulder takes in a day is the steepest one down, and its own arrow breaks a
-  tie.** It rolls on that day's mountain, and stops only where there's no step down.
-- The lowest loose boulder rolls first, or the leftmost of equals, and one is ground to the next.
-- Each ends where its rolls lead, and none is left above a drop. None is lost or doubled, and none
-  has its arrow turned.
+  tie.** It rolls after that day's injection, and stops only where there's no step down.
+- Boulders roll one at a time, and can roll over each other or pile up. Of those that are free to
+  roll, the lowest goes first, or the leftmost of equals.
+- Each ends the day where it last stopped, and none is left above a drop. None is lost or doubled,
+  and none has its arrow turned.
 
 **Tunnels and water**
 - **Tunnels connect only where their cells share an edge,** and always do there. So do veins of water.
@@ -117,42 +118,46 @@ These hold for every mountain, and not just the twelve.
 - The water runs both ways and never uphill, and stops only at a rise or at the picture's edge.
 
 **Winning and losing**
-- A game is won exactly when every room is joined to the den, every boulder is on a hollow's
-  flagged column, every gentian is watered and the meadow is unharmed.
+- A game is won exactly when the door and any pup or larder are joined to the den, every boulder is
+  on a flag's column, every gentian is watered and the meadow is unharmed.
 - Water on the meadow loses at once, and so does a boulder that rolls onto it or across it. Otherwise
   a game that isn't won goes on until the lenses run out.
 
 **Hints**
-- The moves that the search finds do win. It finds none only if there are none, at any depth,
-  although it skips depths that play alike. The same goes for a search that's limited in days.
-- **A hint's mark is for the lens that it was asked about, and begins a win.** There's no mark only if
-  no win begins with that lens. A lens that's named in its place does begin one, and a hint never
-  calls a game a dead end if it can be won.
-- On a first day, the hint may use the opening that comes with the mountain, and takes it on trust.
-  That it begins a win is checked for a wild mountain, as below, and only tested for the twelve.
+- **A hint marks a place for the lens that it was asked about, and the game can be won by injecting
+  there.** There's no mark only if no win begins with that lens today. If it names another lens, a
+  win does begin with that one.
+- A hint never says that a mountain can't be finished when it can.
+- Hints come from a search for a win. The moves that it finds do win, and it finds none only if there
+  are none. That also holds when it's limited to fewer days.
+- Each mountain comes with a winning first move, which a first day's hint takes on trust. That move
+  is checked for a wild mountain, as below, and only tested for the twelve.
 
 **Wild mountains**
-- **Each has its grade's number of days, can be won, and can't be won in fewer. Its opening begins
-  a win.** That's checked on every call: the page draws mountains by chance until one passes, and it's
-  the check that's proved. That one always does pass is only tested, on all 2,997.
-- Given the names that are finished, the next mountain is the grade's first unfinished one after a
-  number, going round from 999 to 1. There's none only if all 999 are finished.
+- **Each can be won in its grade's number of days, and no fewer. The first move that comes with it
+  begins a win.** That's checked on every call: the page makes mountains by chance until one passes,
+  and it's the check that's proved. That one always does pass is only tested, on all 2,997.
+- The next mountain is the grade's first unfinished one after this one, going round from 999 to 1.
+  There's none only if all 999 are finished. Remembering which are finished is only tested.
 
-**The forecast** under the picture is made from these facts about the day.
+**The forecast** under the picture is made from these facts about the day. The facts are proved, and
+its words are only tested.
 - A tunnel joins if any two of its cells were apart and will be joined, and shears if any two were
   joined and will be apart. That holds whether or not the marmot can reach them, and one day can do
   both. Veins go by the same rule.
-- Whether any boulder rolls, whether the spring changes its column, and whether any gentian gains or
-  loses its water.
+- It knows whether any boulder rolls, whether the spring changes its column, and whether any gentian
+  gains or loses its water.
 
 ### Where the proofs stop
 
-They cover calls that return. None says that a call ends or never panics, and the rules do panic on
-a mountain with no den. They take the levels, the lenses' shapes, a cell of magma and the limit of 15
-as given. The rules would play another day of a game that's over, and it's the page that refuses to.
+The proofs are about the rules, in site/src/rules, and not about the page. So it's only tested that
+the page hands the rules the right game, lens and place, that it draws and says what they answer, and
+that it refuses a move once the game is over. The one proof about the picture is that a flag fits the
+height that it's given.
 
-They end at site/src/rules, so none is about what the page passes to the rules, or what it draws or
-says. The one exception is that a flag's height never exceeds the room that it's told it has.
+They say that an answer is right, but not that one always comes: none rules out a hang or a panic,
+and the rules do panic on a mountain with no den. They take the twelve mountains, the lenses' shapes,
+what a cell of magma is and the limit of 15 as given.
 
 ## What's only tested
 
