@@ -1,6 +1,13 @@
 // The mouse, the keys and Hint share one aim. These check who has it, and what a click then does.
-import test_tabs { BrowserTab, css, wait }
-import ./helpers { aim, caption, days_left, open_at, open_game, pixel }
+import random
+import test_tabs { BrowserTab, css, role, wait }
+import ./helpers { aim, caption, days_left, open_at, open_game, picked, pixel }
+import ./rules/cell { Spot }
+import ./rules/game { Game }
+import ./rules/lens { Injection, Lens }
+import ./rules/wild/grades { Wild }
+import ./rules/wild/maker
+import ./words
 
 with test_tabs
 
@@ -75,4 +82,104 @@ test "the preview follows a resting mouse when the page scrolls" {
   expect caption(tab) == "Too close! Magma can't touch a tunnel."
   click(tab)
   expect days_left(tab) == "1 day of swelling left"
+}
+
+// The cell at a point of the window, or none if that's off the picture.
+fn cell_under(tab: BrowserTab, x: F64, y: F64) -> Spot? {
+  picture = tab.bounding_box(css("canvas"))
+  size = picture.width / 24.0
+  if not (picture.y <= y < picture.y + picture.height) { return none }
+  Spot {
+    column: try ((x - picture.x) / size).floor().to_int(),
+    row: try (16.25 - (y - picture.y) / size).floor().to_int(),
+  }
+}
+
+// Returns where that is in the window, since pointing may first scroll the picture into view.
+fn point_at(tab: BrowserTab, across: F64, down: F64) -> (F64, F64) {
+  tab.point_at(css("canvas"), across, down)
+  picture = tab.bounding_box(css("canvas"))
+  (picture.x + across, picture.y + down)
+}
+
+fn picked_at(tab: BrowserTab, spot: Spot) -> Injection {
+  lens = Lens.all.first_where(it => it.title == picked(tab)) else panic("a lens is picked")
+  Injection { lens, at: spot }
+}
+
+fn line_for(game: Game, injection: Injection) -> Text {
+  day = game.play(injection) catch reason { return words.refusal(reason) }
+  words.forecast(game, day)
+}
+
+// Does that, and expects the move that the line names, or no move if the line refuses it.
+fn expect_move_as_shown(tab: BrowserTab, game: Game, make_move: fn()) {
+  (line, days) = (caption(tab), days_left(tab))
+  shown = game.mountain.spots(_ => true).map(spot => picked_at(tab, spot)).first_where(it => {
+    depth = game.mountain.columns[it.at.column].size - it.at.row
+    line.starts_with("{it.lens.title} in column {it.at.column + 1}, {depth} deep:")
+  })
+
+  make_move()
+  wait(4s)
+  expect (days_left(tab) != days) == (shown is not none)
+  injection = shown else return
+  for column in injection.first_column()..=injection.last_column() {
+    for level in 0..injection.lift(column) {
+      expect is_molten(tab, column, injection.at.row + level)
+    }
+  }
+}
+
+type Step = move | twitch | wheel | hint | arrow | next_lens
+
+test "however the mouse, the keys and the wheel are mixed, the move is the one that's shown" {
+  set_time_limit(120s)
+  var rng = random.new(each(1..=24))
+  game = maker.level(Wild { grade: :steep, number: 1 }).start
+  tab = open_at("/?wild=steep-1")
+  tab.resize(800, 700)
+
+  // The mouse's place in the window. It keeps low in the picture, where most moves are allowed.
+  var x = 0.0, y = 0.0
+  for turn in 0..6 {
+    step = if turn == 0 { Step.move } else { Step.all[rng.below(Step.all.size)] }
+    (was_in, line) = (cell_under(tab, x, y), caption(tab))
+    match step {
+      :move => {
+        (across, down) = pixel(tab, rng.below(24), 1 + rng.below(3))
+        (x, y) = point_at(tab, across, down)
+      }
+      :twitch if was_in is not none => {
+        picture = tab.bounding_box(css("canvas"))
+        (x, y) = point_at(tab, x + 2.0 - picture.x, y - picture.y)
+      }
+      :wheel if was_in is not none => tab.scroll_by(css("canvas"), 0.0, [-67.0, 33.0][rng.below(2)])
+      :hint => tab.press("h")
+      :arrow => tab.press(["left", "right", "up", "down"][rng.below(4)])
+      :next_lens => tab.press("l")
+      else => continue
+    }
+
+    wait(300ms)
+    now_in = cell_under(tab, x, y) else continue
+    if step == :twitch and now_in == was_in and line.contains(" in column ") {
+      expect caption(tab) == line
+    }
+
+    is_in_rock = game.mountain.cell(now_in.column, now_in.row) is not none
+    if step is :move | :wheel and now_in != was_in and is_in_rock {
+      expect caption(tab) == line_for(game, picked_at(tab, now_in))
+    }
+  }
+
+  // With nothing aimed, a click is for the cell under the mouse, which another test covers.
+  is_aimed = not caption(tab).starts_with("Pick a spot")
+  if is_aimed and cell_under(tab, x, y) is not none and rng.below(3) > 0 {
+    expect_move_as_shown(tab, game, () => click(tab))
+  } else if tab.is_visible(role(:button, "Inject")) {
+    expect_move_as_shown(tab, game, () => tab.click("Inject"))
+  } else {
+    expect_move_as_shown(tab, game, () => tab.press("enter"))
+  }
 }
