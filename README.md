@@ -35,6 +35,17 @@ hints still wins, but can mean picking the lens that they name.
 - The forecast reports every join and shear, whether or not the marmot can reach it.
 - Four tunnel cells in a square are drawn as one open chamber, lit or dark.
 
+## Aiming
+
+**This must always hold.** While a preview shows, a click on the picture, Enter or Inject makes that
+move and no other. Enter on a button or in the number field is for that control, and makes no move.
+
+After Hint or an arrow key, the mouse takes the aim back only when it comes to another cell, of rock
+or of sky. A twitch changes nothing, and nor does slipping off the picture's edge. When the player
+scrolls under a resting mouse, the preview follows to the cell that's now under it. When a key or
+Hint scrolls the page, the aim stays where that put it. With nothing aimed, a click injects under
+the mouse.
+
 ## Hints
 
 **These must always hold.**

@@ -84,6 +84,62 @@ test "the preview follows a resting mouse when the page scrolls" {
   expect days_left(tab) == "1 day of swelling left"
 }
 
+test "an arrow key keeps the aim when it scrolls the picture under the mouse" {
+  tab = open_steep_1()
+  tab.resize(800, 600)
+  aim(tab, 2, 0)
+  tab.scroll_by(css("canvas"), 0.0, -100.0)
+  wait(300ms)
+  top = tab.bounding_box(css("canvas")).y
+  for key in ["right", "down", "down", "down", "down"] { tab.press(key) }
+  wait(300ms)
+  expect tab.bounding_box(css("canvas")).y < top - 40.0
+  expect caption(tab) == "Blister in column 4, 5 deep: the ground rises."
+}
+
+test "an arrow key's aim stays when the mouse slips off the picture, but not past another cell" {
+  tab = open_steep_1()
+  aim(tab, 2, 0)
+  tab.press("right")
+  tab.hover(css("h1"))
+  expect caption(tab) == "Blister in column 4, 5 deep: the ground rises."
+  aim(tab, 2, 0)
+  tab.hover(css("h1"))
+  expect caption(tab) == "Pick a spot in the rock, and inject magma there."
+}
+
+test "a twitch doesn't hide a hint that has no mark, and a click then goes under the mouse" {
+  tab = open_steep_1()
+  helpers.inject(tab, 2, 0)
+  tab.press("h")
+  twitch(tab, 2, 0)
+  expect caption(tab) == "This mountain can't be finished from here. Undo a day."
+  click(tab)
+  expect tab.is_visible("The days have run out") and is_molten(tab, 0, 0)
+}
+
+test "on a new day, nothing is aimed until the mouse stirs or clicks" {
+  tab = open_steep_1()
+  aim(tab, 2, 0)
+  for key in ["h", "r"] { tab.press(key) }
+  expect caption(tab) == "Pick a spot in the rock, and inject magma there."
+  if each(false, true) {
+    twitch(tab, 2, 0)
+    expect caption(tab).starts_with("Blister in column 3,")
+  }
+
+  click(tab)
+  expect has_blister(tab, 2, 0)
+}
+
+test "Enter makes the mouse's move while nothing has the focus" {
+  tab = open_steep_1()
+  aim(tab, 2, 0)
+  tab.press("enter")
+  wait(4s)
+  expect has_blister(tab, 2, 0)
+}
+
 // The cell at a point of the window, or none if that's off the picture.
 fn cell_under(tab: BrowserTab, x: F64, y: F64) -> Spot? {
   picture = tab.bounding_box(css("canvas"))

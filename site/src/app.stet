@@ -1,6 +1,7 @@
 import site
 import widgets/toasts { ToastList }
 import widgets/tooltips { Tooltips }
+import ./aiming
 import ./keys
 import ./panel { Panel, Story }
 import ./stage { Stage }
@@ -14,7 +15,13 @@ const config = site.Config {
 }
 
 view Page() {
-  <main class="dark" on.keydown={keys.press(event)}>
+  <main
+    class="dark"
+    on.keydown={keys.press(event)}
+    on.pointerenter={aiming.track_mouse(event)}
+    on.pointermove={aiming.track_mouse(event)}
+    on.pointerleave={aiming.lose_mouse()}
+  >
     <header><h1>"The Swelling Mountain"</h1><Trail/><Grades/></header>
     <Story/>
     <Stage/>

@@ -1,5 +1,6 @@
 // The keyboard's shortcuts. The help lists the same commands that are listened for.
 import widgets/shortcuts { Command, Listener }
+import ./aiming
 import ./play
 
 pub type Action = nudge(across: Int, up: Int) | next_lens | undo | restart | hint
@@ -18,6 +19,9 @@ pub const commands: List<Command<Action>> = [
 var listener = Listener()
 
 pub fn press(event: KeyEvent) {
+  // A mouse can aim while nothing has the focus. A held Enter is left over from a card's button.
+  if event.key == "Enter" and event.target_is_self and not event.repeat { play.inject() }
+
   wanted = @listener.press(event, commands) else return
   match wanted {
     :nudge(across, up) => play.nudge(across, up)
@@ -27,6 +31,14 @@ pub fn press(event: KeyEvent) {
     :hint => play.give_hint()
   }
 
-  // Enter injects only on the canvas, so that it still presses a button that has the focus.
+  focus_picture()
+}
+
+// Enter still presses a button that has the focus, so the picture takes it. That may scroll.
+action focus_picture() {
+  restart if running
+
   Window.focus("mountain")
+  await next_draw()
+  aiming.rest_mouse()
 }

@@ -23,6 +23,9 @@ pub var current = @level.start
 pub var aim: Spot? = none
 pub var hint: Hint? = none
 
+// True from when an arrow key or Hint sets the aim, until a pointer takes it back or a day begins.
+pub var is_aim_held = false
+
 // True from when the player asks for a mountain that doesn't exist, until they go on playing.
 pub var is_no_such_mountain = address.is_broken()
 
@@ -65,7 +68,10 @@ fn look_ahead() -> Forecast? {
   :allowed(day)
 }
 
-pub fn aim_at(spot: Spot?) { @aim = spot }
+pub fn aim_at(spot: Spot?) {
+  @aim = spot
+  @is_aim_held = false
+}
 
 // The aim goes back to the hint's mark, if there is one.
 pub fn drop_aim() {
@@ -79,6 +85,7 @@ pub fn nudge(across: Int, up: Int) {
     else Spot { column: heights.size / 2, row: 0 }
   column = wanted.column.clamp(0, heights.size - 1)
   @aim = Spot { column, row: wanted.row.clamp(0, heights[column] - 1) }
+  @is_aim_held = true
 }
 
 pub fn choose(position: Int) {
@@ -104,6 +111,7 @@ pub fn give_hint() {
   known = if @current.days_gone == 0 { some(@level.opening) } else { none }
   @hint = hints.for_lens(@current, @current.lenses[@chosen], known)
   drop_aim()
+  @is_aim_held = true
 }
 
 pub fn inject() {
@@ -167,6 +175,6 @@ fn begin_day() {
   @scene_began = Clock.monotonic()
   @chosen = 0
   @hint = none
-  @aim = none
+  aim_at(none)
   @is_no_such_mountain = false
 }

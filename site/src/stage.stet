@@ -1,19 +1,11 @@
 // The canvas that the mountain is drawn on, and the line beneath it that says what a move would do.
 import browser
-import ./picture/layout { Point }
+import ./aiming
 import ./picture/picture
 import ./picture/preview
 import ./play
 import ./result { Result }
 import ./words
-
-// A mouse aims by hovering and injects by clicking. A finger hides the cell that it's on, so it
-// only aims, and a button injects.
-var is_hovering = false
-
-// The name of the mountain that the mouse went down on. A press can open another, by taking the
-// focus from a number that's been typed.
-var pressed_on: Text? = none
 
 pub view Stage() {
   <div class="stage">
@@ -23,18 +15,18 @@ pub view Stage() {
       role="img"
       aria-label="The mountain in cross section. The arrow keys aim, and Enter injects."
       on.mount={await animate(element)}
-      on.pointerdown={press(event)}
-      on.pointermove={move(event)}
-      on.pointerup={release(event)}
-      on.pointercancel={@pressed_on = none}
-      on.pointerleave={leave()}
+      on.pointerdown={aiming.press(event)}
+      on.pointermove={aiming.move(event)}
+      on.pointerup={aiming.release(event)}
+      on.pointercancel={aiming.cancel()}
+      on.pointerleave={aiming.leave()}
       on.keydown.enter={play.inject()}
       on.keydown.space.prevent={play.inject()}
     ></canvas>
     <Result/>
     <div class="caption">
       <p role="status" class.refused={play.forecast is some(:refused(_, _))}>{guidance()}</p>
-      if not @is_hovering and play.forecast is some(:allowed(_)) {
+      if not aiming.is_hovering and play.forecast is some(:allowed(_)) {
         <button class="primary" on.click={play.inject()}>"Inject"</button>
       }
     </div>
@@ -51,36 +43,6 @@ fn guidance() -> Text {
     none if play.can_move => "Pick a spot in the rock, and inject magma there."
     none => ""
   }
-}
-
-fn follow(event: PointerEvent) {
-  @is_hovering = not (event.touch or event.pen)
-  spot = layout.spot_at(Point { x: event.x, y: event.y } * (layout.width / event.width))
-  is_in_rock = play.current.mountain.cell(spot.column, spot.row) is not none
-  play.aim_at(if is_in_rock { spot } else { none })
-}
-
-fn press(event: PointerEvent) {
-  follow(event)
-  can_inject = @is_hovering and event.button == 0 and play.can_move
-  @pressed_on = if can_inject { play.level.name } else { none }
-}
-
-// A lifted pen is still tracked, and has to cross the picture to reach the button.
-fn move(event: PointerEvent) {
-  is_lifted_pen = event.pen and event.pressure == 0.0
-  if not is_lifted_pen { follow(event) }
-}
-
-fn release(event: PointerEvent) {
-  if @pressed_on.take() != play.level.name { return }
-  follow(event)
-  play.inject()
-}
-
-fn leave() {
-  if @is_hovering { play.drop_aim() }
-  @is_hovering = false
 }
 
 fn animate(canvas: HTMLCanvasElement) {
