@@ -1,5 +1,5 @@
 // Steps and questions that the page tests share.
-import test_tabs { BrowserTab, TestColor, css, open_tab, wait }
+import test_tabs { BoundingBox, BrowserTab, TestColor, css, open_tab, wait }
 
 pub fn open_at(address: Str, browser: Str = "tab") -> BrowserTab {
   tab = open_tab(address, browser: browser)
@@ -83,4 +83,9 @@ pub fn enter_number(tab: BrowserTab, number: Str) {
 pub fn choose_wild(tab: BrowserTab, grade: Str, number: Int) {
   choose_grade(tab, grade)
   enter_number(tab, "{number}")
+}
+
+// True if all of the box is between the top and the bottom of a window of this height.
+pub fn is_on_screen(box: BoundingBox, height: Int) -> Bool {
+  box.y >= 0.0 and box.y + box.height <= F64(height)
 }
