@@ -51,6 +51,7 @@ the mouse.
 **These must always hold.**
 - Asking for a hint uses no day, and changes nothing in the mountain.
 - The same position and the same picked lens always get the same hint.
+- The page never hides Hint's answer when it gives it.
 
 Hint, or the H key, answers for the picked lens and leaves that very one picked, even beside another
 of its shape. Each day begins with the first lens picked. There are three answers.
@@ -58,6 +59,10 @@ of its shape. Each day begins with the first lens picked. There are three answer
 - If a win only begins with another, it says so, as in "The Blister has no good place today. Pick the
   Sill, and ask again."
 - If there's no win, it says "This mountain can't be finished from here. Undo a day."
+
+The line is then on the screen, and so are any mark and its Inject button, even with the mouse on
+the picture. The page scrolls for that only if it has to, and keeps them clear of a toast where
+there's room.
 
 Picking a lens of another shape takes away the mark, and the aim if it's on the mark, or else the
 advice to pick another lens. They stay away until Hint is pressed again. Picking a lens of the same

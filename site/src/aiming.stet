@@ -32,6 +32,9 @@ pub fn lose_mouse() { @mouse = none }
 // Call this once the page has scrolled by itself, so that it isn't taken for a move of the mouse.
 pub fn rest_mouse() { @mouse_cell = cell_under_mouse() }
 
+// Inject then shows even with the mouse on the picture, where Hint's scrolling may not leave it.
+pub fn stop_hovering() { @is_hovering = false }
+
 pub fn press(event: PointerEvent) {
   if not is_mouse(event) { touch(event) }
   can_inject = is_mouse(event) and event.button == 0 and play.can_move

@@ -1,6 +1,8 @@
 // The keyboard's shortcuts. The help lists the same commands that are listened for.
+import browser
 import widgets/shortcuts { Command, Listener }
 import ./aiming
+import ./hinting
 import ./play
 
 pub type Action = nudge(across: Int, up: Int) | next_lens | undo | restart | hint
@@ -28,17 +30,18 @@ pub fn press(event: KeyEvent) {
     :next_lens => play.choose_next()
     :undo => play.undo_day()
     :restart => play.start_over()
-    :hint => play.give_hint()
+    :hint => hinting.ask()
   }
 
-  focus_picture()
+  focus_picture(may_scroll: wanted != :hint)
 }
 
-// Enter still presses a button that has the focus, so the picture takes it. That may scroll.
-action focus_picture() {
+// Enter still presses a button that has the focus, so the picture takes it. Hint does its own
+// scrolling.
+action focus_picture(may_scroll: Bool) {
   restart if running
 
-  Window.focus("mountain")
   await next_draw()
+  document.element("canvas#mountain").focus(prevent_scroll: not may_scroll)
   aiming.rest_mouse()
 }

@@ -1,6 +1,7 @@
 // Beside the mountain: its story, its goals, the lenses that are left and the buttons.
 import icons { Icon }
 import ./help { Help }
+import ./hinting
 import ./play
 import ./progress
 import ./rules/game { Tally }
@@ -44,7 +45,7 @@ pub view Panel() {
       <button disabled={not play.can_undo} on.click={play.start_over()}>
         <Icon name={icons.rotate_ccw}/>"Restart"
       </button>
-      <button disabled={not play.can_move} on.click={play.give_hint()}>
+      <button disabled={not play.can_move} on.click={hinting.ask()}>
         <Icon name={icons.lightbulb}/>"Hint"
       </button>
     </div>
