@@ -45,6 +45,22 @@ export async function evaluate(code) {
 
 export const read = (selector, property) => evaluate(`document.querySelector("${selector}")?.${property}`)
 
+export const box = selector => read(selector, "getBoundingClientRect().toJSON()")
+export const button = label => `[...document.querySelectorAll("button")].find(it => it.textContent.trim().startsWith("${label}"))`
+export const press = label => evaluate(`${button(label)}.click()`)
+
+// Follows the hints until the game is won.
+export async function win() {
+  while (!(await read(".result", "textContent"))) {
+    if (await evaluate(`${button("Hint")}.disabled`)) {
+      await sleep(100)
+    } else {
+      await press("Hint")
+      await press("Inject")
+    }
+  }
+}
+
 // Opens the page at that address, takes the steps and closes the browser.
 export async function withPage(address, steps) {
   try {

@@ -1,10 +1,9 @@
 #!/usr/bin/env node
 // Plays the built page with a pen that hovers. A page test has no pen, so this drives Chromium.
 import assert from "node:assert/strict"
-import { read, send, withPage } from "./chromium.mjs"
+import { box, read, send, withPage } from "./chromium.mjs"
 
 const caption = () => read(".caption p", "textContent")
-const box = selector => read(selector, "getBoundingClientRect().toJSON()")
 
 function pen(type, { x, y }, isDown) {
   const button = type == "mouseMoved" && !isDown ? "none" : "left"

@@ -6,13 +6,10 @@
 // asks for each lens's first hint, in several minutes.
 import assert from "node:assert/strict"
 import { setTimeout as sleep } from "node:timers/promises"
-import { evaluate, read, send, withPage } from "./chromium.mjs"
+import { button, evaluate, press, read, send, withPage } from "./chromium.mjs"
 
 const slowest = { Gentle: [903, 80], Steep: [770, 392], Sheer: [649, 242, 640, 414, 224, 853, 451] }
 const every = Array.from({ length: 999 }, (_, index) => index + 1)
-
-const button = label => `[...document.querySelectorAll("button")].find(it => it.textContent.trim().startsWith("${label}"))`
-const press = label => evaluate(`${button(label)}.click()`)
 
 // Takes the step, and returns the milliseconds until the element had such a text.
 async function within2s(step, selector, wanted) {

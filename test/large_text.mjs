@@ -1,0 +1,41 @@
+#!/usr/bin/env node
+// Ends games on the built page with the browser's text enlarged, which a page test can't do.
+import assert from "node:assert/strict"
+import { setTimeout as sleep } from "node:timers/promises"
+import { box, button, evaluate, press, read, send, win, withPage } from "./chromium.mjs"
+
+const overlap = (a, b) => a.left < b.right && b.left < a.right && a.top < b.bottom && b.top < a.bottom
+
+async function resize(width, height, text) {
+  await send("Page.setFontSizes", { fontSizes: { standard: text } })
+  await send("Emulation.setDeviceMetricsOverride", { width, height, deviceScaleFactor: 1, mobile: false })
+}
+
+async function injectInColumn3() {
+  await evaluate(`document.querySelector("canvas").scrollIntoView()`)
+  const picture = await box("canvas"), size = picture.width / 24
+  const place = { x: picture.x + 2.5 * size, y: picture.y + 15.75 * size, clickCount: 1 }
+  await send("Input.dispatchMouseEvent", { type: "mouseMoved", ...place })
+  for (const type of ["mousePressed", "mouseReleased"]) await send("Input.dispatchMouseEvent", { type, button: "left", ...place })
+  while (await evaluate(`${button("Hint")}.disabled && !document.querySelector(".result")`)) await sleep(100)
+}
+
+async function expectCard(label) {
+  const card = await box(".result"), { top, bottom } = await box(".result button")
+  for (const other of ["canvas", ".story h2"]) assert.ok(!overlap(card, await box(other)), `the card covers ${other}`)
+  assert.ok(top >= 0 && bottom <= (await evaluate("innerHeight")), `${label} is off the screen`)
+  assert.equal(await evaluate("document.activeElement.textContent"), label)
+}
+
+await withPage("/?wild=sheer-3", async () => {
+  await resize(850, 700, 24)
+  assert.equal(await evaluate("getComputedStyle(document.documentElement).fontSize"), "24px")
+  await win()
+  await expectCard("Next mountain")
+
+  await press("Steep")
+  await injectInColumn3()
+  await injectInColumn3()
+  assert.equal(await read(".result h2", "textContent"), "The days have run out")
+  await expectCard("Take it back")
+})
