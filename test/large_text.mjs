@@ -27,15 +27,33 @@ async function expectCard(label) {
   assert.equal(await evaluate("document.activeElement.textContent"), label)
 }
 
+const boxes = selector => evaluate(`[...document.querySelectorAll("${selector}")].map(it => it.getBoundingClientRect().toJSON())`)
+
+// The widths on each side of 820 have the two layouts at their tightest and loosest.
+async function expectNothingCoveredAtAnySize() {
+  for (const text of [16, 20, 24, 32]) {
+    for (const [width, height] of [[360, 640], [820, 400], [821, 700], [1024, 500], [1400, 900]]) {
+      await resize(width, height, text)
+      const others = await boxes("main :is(canvas, h1, h2, h3, p, li, input, button):not(.result *)")
+      const isClear = (await boxes(".result, .result *")).every(part => !others.some(other => overlap(part, other)))
+      const spills = await evaluate(`[...document.querySelectorAll(".result, .result *")].some(it => it.scrollWidth > it.clientWidth + 1)`)
+      assert.ok(isClear && !spills, `the card covers something at ${width} by ${height}, with text of ${text} pixels`)
+    }
+  }
+  await resize(850, 700, 24)
+}
+
 await withPage("/?wild=sheer-3", async () => {
   await resize(850, 700, 24)
   assert.equal(await evaluate("getComputedStyle(document.documentElement).fontSize"), "24px")
   await win()
   await expectCard("Next mountain")
+  await expectNothingCoveredAtAnySize()
 
   await press("Steep")
   await injectInColumn3()
   await injectInColumn3()
   assert.equal(await read(".result h2", "textContent"), "The days have run out")
   await expectCard("Take it back")
+  await expectNothingCoveredAtAnySize()
 })
