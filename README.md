@@ -68,6 +68,15 @@ Picking a lens of another shape takes away the mark, and the aim if it's on the 
 advice to pick another lens. They stay away until Hint is pressed again. Picking a lens of the same
 shape keeps them.
 
+## The card
+
+**This must always hold.** The card that ends a game never covers the picture.
+
+Won or lost, it takes the line's place under the picture, and covers no other text or button. When it
+comes, the page scrolls if need be to show it, and as much of the picture as fits. Its button takes
+the focus, unless a number is being typed. Where very large text would leave it no room beside the
+panel, the page has one column, as on a phone.
+
 ## Wild mountains
 
 The page makes these itself. Gentle ones have one day, Steep two and Sheer three. Each grade has

@@ -29,7 +29,8 @@ main > header { grid-area: header; display: flex; flex-wrap: wrap; align-items: 
 h2 { font-family: var(--font-heading) }
 h1 { margin: 0 auto 0 0; font-size: 1.8rem; color: var(--cream); white-space: nowrap }
 
-@media (max-width: 820px) {
+/* With very large text, a wider window needs one column too, or the card has no room by the panel. */
+@media (max-width: 820px), (max-width: 34em) {
   main { grid-template: "header" "story" "stage" "panel" / minmax(0, 1fr); gap: 0.6rem; padding: 0.75rem }
   h1 { font-size: 1.4rem }
 

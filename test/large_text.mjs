@@ -29,10 +29,10 @@ async function expectCard(label) {
 
 const boxes = selector => evaluate(`[...document.querySelectorAll("${selector}")].map(it => it.getBoundingClientRect().toJSON())`)
 
-// The widths on each side of 820 have the two layouts at their tightest and loosest.
+// Two columns are at their tightest at 821 pixels, or with the largest text at 1089.
 async function expectNothingCoveredAtAnySize() {
   for (const text of [16, 20, 24, 32]) {
-    for (const [width, height] of [[360, 640], [820, 400], [821, 700], [1024, 500], [1400, 900]]) {
+    for (const [width, height] of [[360, 640], [820, 400], [821, 700], [1089, 500], [1400, 900]]) {
       await resize(width, height, text)
       const others = await boxes("main :is(canvas, h1, h2, h3, p, li, input, button):not(.result *)")
       const isClear = (await boxes(".result, .result *")).every(part => !others.some(other => overlap(part, other)))

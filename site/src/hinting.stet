@@ -12,8 +12,7 @@ pub action ask() {
   play.give_hint()
   aiming.stop_hovering()
   await next_draw()
-  parts = [mark(), page.rect(".caption p"), page.rect(".caption button")]
-  scrolling.show(parts.filter_map(it => it))
+  scrolling.show([mark(), page.rect(".caption p"), page.rect(".caption button")])
   aiming.rest_mouse()
 }
 

@@ -48,7 +48,7 @@ h3 {
 
 .extras { display: flex; flex-wrap: wrap; justify-content: space-between; gap: 0.5rem; margin: auto 0 3.8rem }
 
-@media (max-width: 820px) {
+@media (max-width: 820px), (max-width: 34em) {
   .story h2 { font-size: 1.2rem }
   .story .advice { margin-top: 0.1rem; font-size: 0.9rem }
   aside { gap: 0.9rem; padding: 0 }

@@ -1,14 +1,16 @@
 // The card that appears when a game has ended.
+import page
 import ./play
 import ./progress
 import ./rules/wild/grades
+import ./scrolling
 import ./words
 
 pub view Result() {
   match play.outcome {
     :playing => {}
     :won => {
-      <div class="result won" role="alert">
+      <div class="result won" role="alert" on.mount={await come_into_view()}>
         <div>
           <h2>"The marmot is home"</h2>
           <p>"It took {play.current.days_gone.with_noun("day", "days")} of swelling."</p>
@@ -17,12 +19,18 @@ pub view Result() {
       </div>
     }
     :lost(mishap) => {
-      <div class="result" role="alert">
+      <div class="result" role="alert" on.mount={await come_into_view()}>
         <h2>{words.mishap(mishap)}</h2>
         <button class="primary" autofocus on.click={play.undo_day()}>"Take it back"</button>
       </div>
     }
   }
+}
+
+// The picture comes too, as far as it fits, since it shows how the game ended.
+fn come_into_view() {
+  await next_draw()
+  scrolling.show([page.rect("#mountain"), page.rect(".result")])
 }
 
 // Where the player can go after a win.

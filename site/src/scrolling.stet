@@ -8,8 +8,10 @@ data Span { top: Int, bottom: Int }
 // What's scrolled to stops this far from the edge, if there's room.
 const margin = 8
 
-// Brings the boxes into view together. If they can't all fit, the lowest wins.
-pub fn show(boxes: [Rect]) {
+// Brings the boxes into view together, leaving out any that's none. If they can't all fit, the
+// lowest wins.
+pub fn show(parts: [Rect?]) {
+  boxes = parts.filter_map(it => it)
   spans = boxes.map(span_of)
   wanted = Span {
     top: spans.map(it => it.top).min() else return,

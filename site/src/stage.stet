@@ -24,7 +24,7 @@ pub view Stage() {
       on.keydown.space.prevent={play.inject()}
     ></canvas>
     <Result/>
-    <div class="caption">
+    <div class="caption" class.ended={play.outcome != :playing}>
       <p role="status" class.refused={play.forecast is some(:refused(_, _))}>{guidance()}</p>
       if not aiming.is_hovering and play.forecast is some(:allowed(_)) {
         <button class="primary" on.click={play.inject()}>"Inject"</button>

@@ -24,6 +24,6 @@ form button { flex: none; background: var(--slab) }
 /* A phone zooms in on a field whose text is any smaller. */
 input { flex: 1; width: 0; min-width: 0; font-size: 1rem }
 
-@media (max-width: 820px) {
+@media (max-width: 820px), (max-width: 34em) {
   nav { flex-grow: 1 }
 }
