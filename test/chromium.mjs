@@ -61,6 +61,9 @@ export async function win() {
   }
 }
 
+// Goes to another address, and returns once its document has begun.
+export const visit = address => send("Page.navigate", { url: `http://127.0.0.1:${server.address().port}${address}` })
+
 // Opens the page at that address, takes the steps and closes the browser.
 export async function withPage(address, steps) {
   try {
