@@ -7,8 +7,13 @@ import { extname, join } from "node:path"
 import { setTimeout as sleep } from "node:timers/promises"
 
 const types = { ".html": "text/html", ".js": "text/javascript", ".css": "text/css" }
-const server = createServer((request, response) => {
+
+// How many milliseconds the game's script takes to arrive.
+export const network = { delay: 0 }
+
+const server = createServer(async (request, response) => {
   const [path] = request.url.split("?")
+  if (extname(path) == ".js") await sleep(network.delay, null, { ref: false })
   const file = join(process.env.SITE, path == "/" ? "index.html" : path)
   if (!existsSync(file)) return response.writeHead(404).end()
   response.writeHead(200, { "content-type": types[extname(file)] ?? "" }).end(readFileSync(file))
