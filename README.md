@@ -14,8 +14,8 @@ which mountains you've finished, but not a game that's half played.
     stet test --scripts # the page tests and the scripts need Chromium
     stet prove
 
-It's written in Stet, whose pages are experimental. It needs WebAssembly, and has only been tried in
-Chromium.
+It's written in Stet, whose pages are experimental. It has only been tried in Chromium. It needs
+WebAssembly, and a browser without that is told so at once, before the game has downloaded.
 
 ## A question for the owner
 

@@ -13,6 +13,7 @@
 }
 
 html, body, main { background: var(--night); color: var(--cream) }
+#no-wasm { max-width: 34rem; margin: 20vh auto 0; padding: 1rem; font-size: 1.2rem; text-align: center }
 
 /* The mountain is as wide as it can be while the whole page still fits the window's height. */
 main {

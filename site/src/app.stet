@@ -12,6 +12,9 @@ import ./wilds { Grades }
 const config = site.Config {
   wasm: ["site/src/rules/hints", "site/src/rules/wild/maker"],
   small_wasm: ["site/src/rules/wild/maker"],
+
+  // The script there only checks for WebAssembly, and reads no attributes.
+  permissions: [:script_reads(:in_index_html, :only_text)],
 }
 
 view Page() {
