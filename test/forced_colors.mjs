@@ -1,7 +1,8 @@
 #!/usr/bin/env node
 // Compares pictures of the built page's buttons in forced colors, which a page test can't turn on.
 import assert from "node:assert/strict"
-import { box, evaluate, press, send, win, withPage } from "./chromium.mjs"
+import { setTimeout as sleep } from "node:timers/promises"
+import { box, evaluate, press, read, send, visit, win, withPage } from "./chromium.mjs"
 
 const forceColors = scheme => send("Emulation.setEmulatedMedia", {
   features: [{ name: "forced-colors", value: "active" }, { name: "prefers-color-scheme", value: scheme }],
@@ -24,6 +25,31 @@ const differ = (one, other) => one.filter((brightness, i) => Math.abs(brightness
 
 const peak = number => `.peak:nth-child(${number})`
 
+async function reloadWith(finished) {
+  await evaluate(`localStorage.progress = ${JSON.stringify(JSON.stringify({ finished }))}, document.body.remove()`)
+  await visit("/")
+  while (!(await read(".caption p", "textContent"))) await sleep(100)
+}
+
+// Each of the twelve may be finished or not, and open or not. No two of those may look alike.
+async function expectEveryStateToShow(scheme, width) {
+  await forceColors(scheme)
+  await send("Emulation.setDeviceMetricsOverride", { width, height: 900, deviceScaleFactor: 1, mobile: false })
+  const names = await evaluate(`[...document.querySelectorAll(".peak")].map(it => it.dataset.tip)`)
+  const looks = names.map(() => [])
+  for (const finished of [[], names]) {
+    await reloadWith(finished)
+    for (const [index, seen] of looks.entries()) {
+      for (const open of [index + 1, (index + 1) % 12 + 1]) {
+        await evaluate(`document.querySelector("${peak(open)}").click()`)
+        const now = await look(peak(index + 1))
+        assert.ok(seen.every(other => differ(now, other)), `two states of mountain ${index + 1} look alike in ${scheme} colors`)
+        seen.push(now)
+      }
+    }
+  }
+}
+
 await withPage("/", async () => {
   await forceColors("light")
   const numbers = [1, 2, 3, 5]
@@ -40,4 +66,7 @@ await withPage("/", async () => {
   assert.ok(differ(await look(peak(2)), open), "the open mountain doesn't show that it's finished")
   await press("5")
   for (const number of numbers) assert.equal(differ(await look(peak(number)), before.get(number)), number <= 2, `mountain ${number}`)
+
+  await expectEveryStateToShow("light", 320)
+  await expectEveryStateToShow("dark", 1280)
 })
