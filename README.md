@@ -8,7 +8,8 @@ then 2,997 wild ones.
 Point at the rock to see an outline of tomorrow, and click to inject. With a finger or a pen, drag to
 aim and press Inject. On a keyboard, aim with the arrows and press Enter. Undo is free, and Hint
 shows where the lens that you've picked should go today, or says why it can't. The browser remembers
-which mountains you've finished, but not a game that's half played.
+which mountains you've finished, but not a game that's half played. In forced colors, each finished
+one of the twelve has a tick.
 
     stet run --watch    # serves the page, and needs Node 22.15 or later
     stet test --scripts # the page tests and the scripts need Chromium

@@ -29,3 +29,24 @@ nav { display: flex; flex: 100 1 20rem; min-width: 0; max-width: 33rem }
 .peak:hover::before { filter: brightness(1.25) }
 .finished { --slope: #3f7338; --summit: white }
 .peak[aria-pressed=true] { --slope: var(--ember); color: var(--night) }
+
+/* Forced colors take away the green slope and its snow, so a tick stands in for them. */
+.tick { display: none }
+
+@media (forced-colors: active) {
+  .tick {
+    position: absolute;
+    inset: 0.15rem 0 auto;
+    display: grid;
+    place-content: center;
+    width: min(1rem, 100%);
+    height: 1rem;
+    margin-inline: auto;
+    border-radius: 50%;
+    forced-color-adjust: none;
+    background: CanvasText;
+    color: Canvas;
+  }
+
+  .tick :global(svg) { width: 0.75rem; height: 0.75rem; stroke-width: 4 }
+}

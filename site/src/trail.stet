@@ -1,4 +1,5 @@
 // The row of mountains to choose from. None is locked.
+import icons { Icon }
 import ./play
 import ./progress
 import ./rules/levels
@@ -21,6 +22,7 @@ pub view Trail() {
         data-tip={level.name}
         on.click={if level.name != play.level.name { play.open(level) }}
       >
+        if is_finished { <span class="tick"><Icon name={icons.check}/></span> }
         "{index + 1}"
       </button>
     }
