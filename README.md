@@ -18,12 +18,13 @@ one of the twelve has a tick.
 It's written in Stet, whose pages are experimental. It has only been tried in Chromium. It needs
 WebAssembly, and a browser without that is told so at once, before the game has downloaded.
 
-## A question for the owner
+## Limits
 
-What should Hint do when the mountain can be won, but not with the picked lens today? That's how
-mountains 8 and 10 begin, and 167 wild ones, such as Steep 20. For now it leaves the lens picked,
-marks nothing, and names a lens that can go today, without giving away its place. So following the
-hints still wins, but can mean picking the lens that they name.
+- A browser's crash can lose the last few seconds' wins, and two tabs that win at the same instant
+  can lose one.
+- A damaged save starts afresh.
+- The letter keys need a layout with Latin letters.
+- A click that also opens a typed number may need repeating.
 
 ## Rules that the owner has settled
 
@@ -35,6 +36,7 @@ hints still wins, but can mean picking the lens that they name.
 - A spring's tie goes by columns from the source, and then to the left.
 - The forecast reports every join and shear, whether or not the marmot can reach it.
 - Four tunnel cells in a square are drawn as one open chamber, lit or dark.
+- Hint never swaps lenses. If the picked one can't go today, it names one that can.
 
 ## Aiming
 
