@@ -180,8 +180,9 @@ its words are only tested.
 
 The proofs are about the rules, in site/src/rules, and not about the page. So it's only tested that
 the page hands the rules the right game, lens and place, that it draws and says what they answer, and
-that it refuses a move once the game is over. The one proof about the picture is that a flag fits the
-height that it's given.
+that it refuses a move once the game is over. There are two small proofs about the page. A flag
+fits the height that it's given. And the distance that's worked out for a scroll brings a stretch of
+the page into view if it fits, and is zero if it's in view already. Measuring the page is only tested.
 
 They say that an answer is right, but not that one always comes: none rules out a hang or a panic,
 and the rules do panic on a mountain with no den. They take the twelve mountains, the lenses' shapes,
@@ -217,6 +218,13 @@ what a cell of magma is and the limit of 15 as given.
   stream and each boulder's trail. That's read back for eleven days, on four of the mountains.
 - That the picture and Inject fit on the screen together, in windows from 280 by 240 up, and that
   cells are drawn where a pointer aims, on six kinds of screen.
+- That a click, Enter or Inject makes the move that the line names, after 24 random mixes of the
+  mouse, the keys and the wheel.
+- That each of Hint's answers comes into view, from four places in each of six windows.
+- That each kind of card comes into view and covers nothing, in five windows. test/large_text.mjs
+  tries two cards with text of up to 32 pixels.
+- The sentence about WebAssembly, on a fast line and a slow one, in test/no_wasm.mjs. The twelve's
+  buttons in forced colors, in test/forced_colors.mjs.
 - The night's animation, the controls, undo and the saved progress. The pen is a simulated one, in
   test/pen.mjs.
 
@@ -227,7 +235,8 @@ Nothing checks the scenery, or how the marmot is drawn on her way home.
 site/src/rules has the rules and the levels, with no vars or views. There, hints.stet says what Hint
 answers, and likeness.stet and proofs/solver.stet prove that its search misses no win.
 site/src/picture paints a frame. In site/src, play.stet, progress.stet and address.stet have the
-state, and the other files are the views and the input.
+state, and the other files are the views and the input. Of those, aiming.stet says when a pointer has
+the aim, and scrolling.stet brings Hint's answer and the card into view.
 
 site/src/rules/wild makes a wild mountain. It draws the land and a plan of injections, sinks the
 tunnels by what the plan will lift, plays the plan, and puts flags and gentians where the boulders
