@@ -25,6 +25,7 @@ WebAssembly, and a browser without that is told so at once, before the game has 
 - A damaged save starts afresh.
 - The letter keys need a layout with Latin letters.
 - A click that also opens a typed number may need repeating.
+- In dark forced colors, the picked lens's name is black on brown, and hard to read.
 
 ## Rules that the owner has settled
 
