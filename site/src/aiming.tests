@@ -140,6 +140,36 @@ test "Enter makes the mouse's move while nothing has the focus" {
   expect has_blister(tab, 2, 0)
 }
 
+test "Enter on a lens's button is for that button, and a click still makes the move" {
+  tab = open_game(mountain: 5)
+  tab.resize(1280, 900)
+  tab.click("Dome 9 cells")
+  aim(tab, 17, 1)
+  expect caption(tab) == "Dome in column 18, 7 deep: tunnels join."
+  tab.press("enter")
+  wait(4s)
+  expect days_left(tab) == "2 days of swelling left"
+  click(tab)
+  expect days_left(tab) == "1 day of swelling left"
+}
+
+test "an Enter that's still held from the card's button makes no move" {
+  tab = open_game()
+  tab.resize(1280, 900)
+  helpers.inject(tab, 12, 7)
+  expect tab.is_visible("The days have run out")
+  tab.key_down("enter")
+  tab.key_repeat("enter")
+  aim(tab, 12, 1)
+  tab.key_repeat("enter")
+  wait(4s)
+  expect days_left(tab) == "1 day of swelling left"
+  tab.key_up("enter")
+  tab.press("enter")
+  wait(4s)
+  expect tab.is_visible("The marmot is home")
+}
+
 // The cell at a point of the window, or none if that's off the picture.
 fn cell_under(tab: BrowserTab, x: F64, y: F64) -> Spot? {
   picture = tab.bounding_box(css("canvas"))

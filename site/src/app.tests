@@ -1,5 +1,8 @@
 import test_tabs { css, wait }
-import ./helpers { aim, caption, click_cell, goals, inject, lenses, open_game, pixel }
+import ./helpers {
+  aim, caption, click_cell, days_left, follow_hint, goals, inject, lenses, open_at, open_game,
+  pixel,
+}
 
 with test_tabs
 
@@ -33,6 +36,24 @@ test "a refused injection says why, and costs no day" {
     inject(tab, column, row)
     expect caption(tab) == reason and lenses(tab) == ["Dome 9 cells"]
   }
+}
+
+test "granite refuses a lens, which costs no day" {
+  tab = open_at("/?wild=steep-1")
+  tab.resize(1280, 900)
+  inject(tab, 11, 0)
+  expect caption(tab) == "Granite is too hard for magma to get into."
+  expect days_left(tab) == "2 days of swelling left"
+}
+
+test "so does a column that would grow too tall" {
+  tab = open_game(mountain: 9)
+  tab.resize(1280, 900)
+  inject(tab, 21, 0)
+  tab.click("Dome 9 cells")
+  inject(tab, 21, 0)
+  expect caption(tab) == "The mountain can't grow any taller there."
+  expect days_left(tab) == "2 days of swelling left"
 }
 
 test "a right click, or a press that's dragged off the canvas, injects nothing" {
@@ -94,6 +115,17 @@ test "the chosen lens is the one that's spent, and a double click spends only on
   expect tab.is_visible("It took 2 days of swelling.")
   tab.click("Undo")
   expect lenses(tab) == ["Sill 8 cells", "Day 1 spent"]
+}
+
+test "a mountain's own button leaves its game alone, and another mountain drops it" {
+  tab = open_game(mountain: 5)
+  tab.resize(1280, 900)
+  follow_hint(tab)
+  tab.click("5. Two Breaks")
+  expect days_left(tab) == "1 day of swelling left"
+  tab.click("4. The Wandering Spring")
+  tab.click("5. Two Breaks")
+  expect days_left(tab) == "2 days of swelling left"
 }
 
 test "leaving a mountain in the middle of its night brings nothing along" {

@@ -27,6 +27,20 @@ test "a loss isn't counted, and a win leads on to the next mountain" {
   expect tab.texts(css(".story h2")) == ["Mind the Arrows"]
 }
 
+test "Undo doesn't take a win back, and the next mountain goes round from the twelfth" {
+  set_time_limit(120s)
+  tab = open_game()
+  tab.resize(1280, 900)
+  follow_hint(tab)
+  tab.click("12. The Swelling Mountain")
+  follow_hints(tab)
+  tab.click("Undo")
+  expect tab.texts(css(".peak.finished")) == ["1", "12"]
+  follow_hint(tab)
+  tab.click("Next mountain")
+  expect title(tab) == "A Light Touch"
+}
+
 test "two tabs keep each other's wins" {
   (first, second) = (open_game(), open_game(mountain: 2))
   click_cell(first, 12, 1)
