@@ -170,6 +170,40 @@ test "an Enter that's still held from the card's button makes no move" {
   expect tab.is_visible("The marmot is home")
 }
 
+test "which keys inject depends on whether the picture has the focus" {
+  (key, on_picture, on_nothing) = each(
+    ("enter", true, true),
+    ("shift+enter", false, true),
+    ("space", true, false),
+    ("shift+space", false, false),
+  )
+  (tab, is_focused) = (open_steep_1(), each(true, false))
+  if is_focused { tab.focus(css("canvas")) }
+  aim(tab, 2, 0)
+  tab.press(key)
+  expect (days_left(tab) == "1 day of swelling left")
+    == if is_focused { on_picture } else { on_nothing }
+}
+
+test "on the picture, a held Enter makes the move as soon as there is one" {
+  tab = open_steep_1()
+  tab.focus(css("canvas"))
+  tab.key_down("enter")
+  aim(tab, 2, 0)
+  expect days_left(tab) == "2 days of swelling left"
+  tab.key_repeat("enter")
+  expect days_left(tab) == "1 day of swelling left"
+}
+
+test "with the mouse on the picture, Inject shows after H but not after an arrow key" {
+  tab = open_steep_1()
+  aim(tab, 2, 0)
+  tab.press("right")
+  expect not tab.is_visible(role(:button, "Inject"))
+  tab.press("h")
+  expect tab.is_visible(role(:button, "Inject"))
+}
+
 // The cell at a point of the window, or none if that's off the picture.
 fn cell_under(tab: BrowserTab, x: F64, y: F64) -> Spot? {
   picture = tab.bounding_box(css("canvas"))
