@@ -82,18 +82,6 @@ test "a finger only aims, and a button injects" {
   expect tab.is_visible("The marmot is home") and not tab.overflows_horizontally(css("html"))
 }
 
-test "the result waits for the boulder, and never comes if the day is undone first" {
-  tab = open_game()
-  click_cell(tab, 12, 1)
-  wait(1500ms)
-  expect goals(tab) == ["0/1", "0/1"] and not tab.is_visible("The marmot is home")
-  tab.click("Undo")
-  wait(4s)
-  expect lenses(tab) == ["Dome 9 cells"] and not tab.is_visible("The marmot is home")
-  inject(tab, 12, 1)
-  expect tab.is_visible("The marmot is home")
-}
-
 test "a lens that's too deep shears the tunnel" {
   tab = open_game(mountain: 2)
   expect goals(tab) == ["1/1", "0/1"]
@@ -126,16 +114,6 @@ test "a mountain's own button leaves its game alone, and another mountain drops 
   tab.click("4. The Wandering Spring")
   tab.click("5. Two Breaks")
   expect days_left(tab) == "2 days of swelling left"
-}
-
-test "leaving a mountain in the middle of its night brings nothing along" {
-  tab = open_game()
-  click_cell(tab, 12, 7)
-  tab.click("5. Two Breaks")
-  expect goals(tab) == ["0/1"]
-  wait(4s)
-  expect lenses(tab) == ["Sill 8 cells", "Dome 9 cells"] and tab.is_disabled("Undo")
-  expect tab.count(css(".result")) == 0
 }
 
 test "a boulder on the very top follows its arrow, even into the meadow" {

@@ -2,9 +2,8 @@
 import router
 import extra/undo
 import ./address
-import ./picture/homecoming { Homecoming }
+import ./night
 import ./picture/replay { Replay }
-import ./picture/scene { Scene }
 import ./progress
 import ./rules/cell { Spot }
 import ./rules/game { Day, Game }
@@ -34,15 +33,11 @@ pub var chosen = 0
 
 var history = undo.History<Game>.new()
 
-// A day takes effect at once, and is then played out. So stopping it partway loses nothing.
-var playing_out: Replay? = none
-var scene_began = Clock.monotonic()
-
 // The goals and the result wait until the last boulder has stopped.
-pub live shown = @playing_out?.before else @current
+pub live shown = night.playing_out?.before else @current
 pub live outcome = @shown.outcome()
 pub live can_undo = @history.can_undo()
-pub live can_move = @outcome == :playing and @playing_out is none
+pub live can_move = @outcome == :playing and night.playing_out is none
 pub live forecast = if @can_move { look_ahead() } else { none }
 pub live next_level = first_unfinished(levels.all.find_where(it => it.name == @level.name) else 0)
 
@@ -121,26 +116,7 @@ pub fn inject() {
   @current = day.game
   if day.game.outcome() == :won { progress.finish(@level.name) }
   begin_day()
-  play_out(Replay { before, day })
-}
-
-action play_out(events: Replay) {
-  restart if running
-
-  @playing_out = events
-  await sleep(replay.swelling_time)
-  for roll in events.day.rolls { await sleep(replay.step_time * (roll.path.size - 1)) }
-  @playing_out = none
-  @scene_began = Clock.monotonic()
-}
-
-pub fn scene_now() -> Scene {
-  elapsed = Clock.monotonic() - @scene_began
-  if @playing_out is some(events) { return events.scene(elapsed) }
-  Scene {
-    game: @current,
-    homecoming: if @outcome == :won { Homecoming(@current, elapsed) } else { none },
-  }
+  night.play_out(Replay { before, day })
 }
 
 pub fn undo_day() {
@@ -170,9 +146,7 @@ pub fn start_over() {
 }
 
 fn begin_day() {
-  play_out.stop()
-  @playing_out = none
-  @scene_began = Clock.monotonic()
+  night.stop()
   @chosen = 0
   @hint = none
   aim_at(none)

@@ -1,6 +1,7 @@
 // The canvas that the mountain is drawn on, and the line beneath it that says what a move would do.
 import browser
 import ./aiming
+import ./night
 import ./picture/picture
 import ./picture/preview
 import ./play
@@ -49,7 +50,7 @@ fn animate(canvas: HTMLCanvasElement) {
   pen = canvas.get_context("2d") else return
   loop {
     now = await Window.next_frame()
-    picture.paint(pen, play.scene_now(), now / 1000.0)
+    picture.paint(pen, night.scene_now(play.current, is_won: play.outcome == :won), now / 1000.0)
     match play.forecast {
       some(:allowed(day)) => preview.paint_allowed(pen, day)
       some(:refused(injection, _)) => preview.paint_refused(pen, injection)
