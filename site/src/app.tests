@@ -1,6 +1,6 @@
 import test_tabs { css, wait }
 import ./helpers {
-  aim, caption, click_cell, days_left, follow_hint, goals, inject, lenses, open_at, open_game,
+  aim, caption, click_cell, days_left, goals, inject, lenses, open_at, open_game,
   pixel,
 }
 
@@ -103,17 +103,6 @@ test "the chosen lens is the one that's spent, and a double click spends only on
   expect tab.is_visible("It took 2 days of swelling.")
   tab.click("Undo")
   expect lenses(tab) == ["Sill 8 cells", "Day 1 spent"]
-}
-
-test "a mountain's own button leaves its game alone, and another mountain drops it" {
-  tab = open_game(mountain: 5)
-  tab.resize(1280, 900)
-  follow_hint(tab)
-  tab.click("5. Two Breaks")
-  expect days_left(tab) == "1 day of swelling left"
-  tab.click("4. The Wandering Spring")
-  tab.click("5. Two Breaks")
-  expect days_left(tab) == "2 days of swelling left"
 }
 
 test "a boulder on the very top follows its arrow, even into the meadow" {

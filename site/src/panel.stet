@@ -1,5 +1,6 @@
 // Beside the mountain: its story, its goals, the lenses that are left and the buttons.
 import icons { Icon }
+import ./choosing
 import ./help { Help }
 import ./hinting
 import ./play
@@ -12,13 +13,13 @@ pub view Story() {
   is_wild = play.level.wild is not none
 
   <div class="story">
-    <hgroup class.mistyped={is_wild and play.is_no_such_mountain}>
+    <hgroup class.mistyped={is_wild and choosing.is_no_such_mountain}>
       <h2>{play.level.name}</h2>
       if is_wild and progress.is_finished(play.level.name) {
         <p class="badge success"><Icon name={icons.check}/>"Finished"</p>
       }
       <p class="advice">{play.level.advice}</p>
-      if play.is_no_such_mountain {
+      if choosing.is_no_such_mountain {
         <p class="missing" role="alert">"There's no such mountain."</p>
       }
     </hgroup>

@@ -1,7 +1,6 @@
 // The game that's being played, and all that the player can do to it.
-import router
 import extra/undo
-import ./address
+import ./choosing
 import ./night
 import ./picture/replay { Replay }
 import ./progress
@@ -11,22 +10,17 @@ import ./rules/hints { Hint }
 import ./rules/lens { Injection }
 import ./rules/levels { Level }
 import ./rules/mountain { Refusal }
-import ./rules/wild/grades { Grade, Wild }
-import ./rules/wild/maker
 
 // What would happen if the player injected where they're aiming.
 pub type Forecast = allowed(Day) | refused(Injection, Refusal)
 
-pub var level = first_level()
+pub var level = choosing.first_level()
 pub var current = @level.start
 pub var aim: Spot? = none
 pub var hint: Hint? = none
 
 // True from when an arrow key or Hint sets the aim, until a pointer takes it back or a day begins.
 pub var is_aim_held = false
-
-// True from when the player asks for a mountain that doesn't exist, until they go on playing.
-pub var is_no_such_mountain = address.is_broken()
 
 // This is a position among the lenses that are left.
 pub var chosen = 0
@@ -39,23 +33,6 @@ pub live outcome = @shown.outcome()
 pub live can_undo = @history.can_undo()
 pub live can_move = @outcome == :playing and night.playing_out is none
 pub live forecast = if @can_move { look_ahead() } else { none }
-pub live next_level = first_unfinished(levels.all.find_where(it => it.name == @level.name) else 0)
-
-task keep_address {
-  restart on @level.wild, router.url
-
-  address.show(@level.wild)
-}
-
-fn first_level() -> Level {
-  if address.wild() is some(wild) { return maker.level(wild) }
-  first_unfinished(0) else levels.all[0]
-}
-
-// The search wraps round, to find any mountain that was skipped.
-fn first_unfinished(from: Int) -> Level? {
-  (levels.all[from..] + levels.all[..from]).first_where(it => not progress.is_finished(it.name))
-}
 
 fn look_ahead() -> Forecast? {
   injection = Injection { lens: try @current.lenses.get(@chosen), at: try @aim }
@@ -128,17 +105,6 @@ pub fn open(take wanted: Level) {
   start_over()
 }
 
-// A wild mountain is made on the spot, so a choice never has to wait for an earlier one. Choosing
-// the one that's open leaves its game alone.
-pub fn open_wild(wanted: Wild?) {
-  @is_no_such_mountain = wanted is none
-  if wanted is some(wild) and @level.wild != wild { open(maker.level(wild)) }
-}
-
-pub fn open_grade(grade: Grade) {
-  open_wild(grades.next_unfinished(grade, 0, progress.finished) else Wild { grade, number: 1 })
-}
-
 pub fn start_over() {
   @current = @level.start
   @history.clear()
@@ -150,5 +116,5 @@ fn begin_day() {
   @chosen = 0
   @hint = none
   aim_at(none)
-  @is_no_such_mountain = false
+  choosing.go_on_playing()
 }

@@ -1,5 +1,6 @@
 // The card that appears when a game has ended.
 import page
+import ./choosing
 import ./play
 import ./progress
 import ./rules/wild/grades
@@ -37,17 +38,17 @@ fn come_into_view() {
 view Onward() {
   if play.level.wild is some(wild) {
     if grades.next_unfinished(wild.grade, wild.number, progress.finished) is some(next) {
-      <button class="primary" autofocus on.click={play.open_wild(next)}>"Next mountain"</button>
+      <button class="primary" autofocus on.click={choosing.open_wild(next)}>"Next mountain"</button>
     } else {
       <p>"You've finished every {wild.grade.title} mountain!"</p>
     }
-  } else if play.next_level is some(next) {
+  } else if choosing.next_level is some(next) {
     <button class="primary" autofocus on.click={play.open(next)}>"Next mountain"</button>
   } else {
     <div class="beyond">
       <p>"You've finished all twelve!"</p>
       if grades.next_unfinished(:gentle, 0, progress.finished) is some(next) {
-        <button class="primary" autofocus on.click={play.open_wild(next)}>
+        <button class="primary" autofocus on.click={choosing.open_wild(next)}>
           "Play {next.name()}"
         </button>
       }

@@ -2,6 +2,7 @@
 import icons { Icon }
 import widgets/toasts
 import ./address
+import ./choosing
 import ./play
 import ./progress
 import ./rules/wild/grades { Grade, Wild, last_number }
@@ -14,7 +15,7 @@ pub view Grades() {
         class="plain grade"
         aria-pressed={play.level.wild?.grade == grade}
         data-tip="Wild mountains of {grade.days.with_noun("day", "days")}"
-        on.click={play.open_grade(grade)}
+        on.click={choosing.open_grade(grade)}
       >
         <b>"{grade.title} "</b>
         <small>"{count} finished"</small>
@@ -37,7 +38,7 @@ pub view WildTools(wild: Wild) {
     if @typed.is_blank() { return }
     wanted = grades.numbered(wild.grade, @typed.trim())
     if wanted is not none { @typed = "" }
-    play.open_wild(wanted)
+    choosing.open_wild(wanted)
   }
 
   // On some phones, a tap on a button leaves the focus in the field, so its number isn't taken yet.
