@@ -1,7 +1,7 @@
 // How a pointer aims and injects. A mouse aims by hovering and injects by clicking. A finger hides
 // the cell that it's on, so it only aims, and a button injects.
 import browser
-import page
+import ./canvas
 import ./picture/layout { Point }
 import ./play
 import ./rules/cell { Spot }
@@ -44,13 +44,13 @@ pub fn press(event: PointerEvent) {
 // A lifted pen is still tracked, and has to cross the picture to reach the button.
 pub fn move(event: PointerEvent) {
   is_lifted_pen = event.pen and event.pressure == 0.0
-  if is_mouse(event) { hover(cell_at(place_of(event))) } else if not is_lifted_pen { touch(event) }
+  if is_mouse(event) { hover(canvas.cell_at(place_of(event))) } else if not is_lifted_pen { touch(event) }
 }
 
 // A click makes the move that's shown, wherever the mouse is. It only aims if there's none.
 pub fn release(event: PointerEvent) {
   if @pressed_on.take() != play.level.name { return }
-  if play.aim is none { aim_in(cell_at(place_of(event)), is_hovering: true) }
+  if play.aim is none { aim_in(canvas.cell_at(place_of(event)), is_hovering: true) }
   play.inject()
 }
 
@@ -68,7 +68,7 @@ fn hover(spot: Spot) {
   aim_in(spot, is_hovering: true)
 }
 
-fn touch(event: PointerEvent) { aim_in(cell_at(place_of(event)), is_hovering: false) }
+fn touch(event: PointerEvent) { aim_in(canvas.cell_at(place_of(event)), is_hovering: false) }
 
 fn aim_in(spot: Spot, is_hovering: Bool) {
   @is_hovering = is_hovering
@@ -79,14 +79,8 @@ fn aim_in(spot: Spot, is_hovering: Bool) {
 fn is_mouse(event: PointerEvent) -> Bool { not (event.touch or event.pen) }
 fn place_of(event: PointerEvent) -> Point { Point { x: event.client_x, y: event.client_y } }
 
-fn cell_at(place: Point) -> Spot {
-  picture = page.rect("#mountain") else panic("the picture is always drawn")
-  layout.spot_at((place - Point { x: picture.x, y: picture.y }) * (layout.width / picture.width))
-}
-
-// It's none if the mouse is off the picture, or the help or a toast is in between.
 fn cell_under_mouse() -> Spot? {
   place = try @mouse
-  if document.element_from_point(place.x, place.y)?.id != "mountain" { return none }
-  cell_at(place)
+  if not canvas.shows_at(place) { return none }
+  canvas.cell_at(place)
 }

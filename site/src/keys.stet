@@ -1,7 +1,7 @@
 // The keyboard's shortcuts. The help lists the same commands that are listened for.
-import browser
 import widgets/shortcuts { Command, Listener }
 import ./aiming
+import ./canvas
 import ./hinting
 import ./play
 
@@ -42,6 +42,6 @@ action focus_picture(may_scroll: Bool) {
   restart if running
 
   await next_draw()
-  document.element("canvas#mountain").focus(prevent_scroll: not may_scroll)
+  canvas.focus(may_scroll)
   aiming.rest_mouse()
 }

@@ -1,5 +1,6 @@
 // The card that appears when a game has ended.
 import page
+import ./canvas
 import ./choosing
 import ./play
 import ./progress
@@ -31,7 +32,7 @@ pub view Result() {
 // The picture comes too, as far as it fits, since it shows how the game ended.
 fn come_into_view() {
   await next_draw()
-  scrolling.show([page.rect("#mountain"), page.rect(".result")])
+  scrolling.show([canvas.box(), page.rect(".result")])
 }
 
 // Where the player can go after a win.

@@ -1,6 +1,7 @@
 // The canvas that the mountain is drawn on, and the line beneath it that says what a move would do.
 import browser
 import ./aiming
+import ./canvas
 import ./night
 import ./picture/picture
 import ./picture/preview
@@ -11,7 +12,7 @@ import ./words
 pub view Stage() {
   <div class="stage">
     <canvas
-      id="mountain"
+      id={canvas.id}
       tabindex="0"
       role="img"
       aria-label="The mountain in cross section. The arrow keys aim, and Enter injects."
@@ -46,8 +47,8 @@ fn guidance() -> Text {
   }
 }
 
-fn animate(canvas: HTMLCanvasElement) {
-  pen = canvas.get_context("2d") else return
+fn animate(element: HTMLCanvasElement) {
+  pen = element.get_context("2d") else return
   loop {
     now = await Window.next_frame()
     picture.paint(pen, night.scene_now(play.current, is_won: play.outcome == :won), now / 1000.0)

@@ -80,11 +80,8 @@ fn paint_lifted_tunnels(pen: Pen, day: Day) {
 
 fn trace_lens(pen: Pen, injection: Injection) {
   pen.begin_path()
-  for column in injection.first_column()..=injection.last_column() {
-    for level in 1..=injection.lift(column) {
-      (x, y) = (layout.left_of(column), layout.floor_of(F64(injection.at.row + level)))
-      pen.round_rect(x + 2.0, y + 2.0, cell_size - 4.0, cell_size - 4.0, 5)
-    }
+  for corner in layout.lens_cells(injection) {
+    pen.round_rect(corner.x + 2.0, corner.y + 2.0, cell_size - 4.0, cell_size - 4.0, 5)
   }
 }
 
