@@ -1,7 +1,6 @@
 import test_tabs { css, wait }
 import ./helpers {
-  aim, caption, click_cell, days_left, goals, inject, lenses, open_at, open_game,
-  pixel,
+  aim, caption, click_cell, days_left, goals, inject, lenses, open_at, open_game, pixel,
 }
 
 with test_tabs

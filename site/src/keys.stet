@@ -2,7 +2,7 @@
 import widgets/shortcuts { Command, Listener }
 import ./aiming
 import ./canvas
-import ./hinting
+import ./hint_button
 import ./play
 
 pub type Action = nudge(across: Int, up: Int) | next_lens | undo | restart | hint
@@ -22,15 +22,15 @@ var listener = Listener()
 
 pub fn press(event: KeyEvent) {
   // A mouse can aim while nothing has the focus. A held Enter is left over from a card's button.
-  if event.key == "Enter" and event.target_is_self and not event.repeat { play.inject() }
+  if event.key == "Enter" and event.target_is_self and not event.repeat { aiming.inject() }
 
   wanted = @listener.press(event, commands) else return
   match wanted {
-    :nudge(across, up) => play.nudge(across, up)
-    :next_lens => play.choose_next()
+    :nudge(across, up) => aiming.nudge(across, up)
+    :next_lens => play.pick_next()
     :undo => play.undo_day()
     :restart => play.start_over()
-    :hint => hinting.ask()
+    :hint => hint_button.press()
   }
 
   focus_picture(may_scroll: wanted != :hint)
@@ -42,6 +42,5 @@ action focus_picture(may_scroll: Bool) {
   restart if running
 
   await next_draw()
-  canvas.focus(may_scroll)
-  aiming.rest_mouse()
+  aiming.keep_aim_through(() => canvas.focus(may_scroll))
 }

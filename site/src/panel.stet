@@ -2,7 +2,7 @@
 import icons { Icon }
 import ./choosing
 import ./help { Help }
-import ./hinting
+import ./hint_button
 import ./play
 import ./progress
 import ./rules/game { Tally }
@@ -46,7 +46,7 @@ pub view Panel() {
       <button disabled={not play.can_undo} on.click={play.start_over()}>
         <Icon name={icons.rotate_ccw}/>"Restart"
       </button>
-      <button disabled={not play.can_move} on.click={hinting.ask()}>
+      <button disabled={not play.can_move} on.click={hint_button.press()}>
         <Icon name={icons.lightbulb}/>"Hint"
       </button>
     </div>
@@ -83,9 +83,9 @@ view Lenses() {
       for position, lens in play.current.lenses key position {
         <button
           class="plain lens"
-          aria-pressed={position == play.chosen}
+          aria-pressed={position == play.picked}
           disabled={not play.can_move}
-          on.click={play.choose(position)}
+          on.click={play.pick(position)}
         >
           <LensShape lens={lens}/>
           <b>"{lens.title} "</b>

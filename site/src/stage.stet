@@ -2,6 +2,7 @@
 import browser
 import ./aiming
 import ./canvas
+import ./hint_button
 import ./night
 import ./picture/picture
 import ./picture/preview
@@ -22,26 +23,26 @@ pub view Stage() {
       on.pointerup={aiming.release(event)}
       on.pointercancel={aiming.cancel()}
       on.pointerleave={aiming.leave()}
-      on.keydown.enter={play.inject()}
-      on.keydown.space.prevent={play.inject()}
+      on.keydown.enter={aiming.inject()}
+      on.keydown.space.prevent={aiming.inject()}
     ></canvas>
     <Result/>
     <div class="caption" class.ended={play.outcome != :playing}>
-      <p role="status" class.refused={play.forecast is some(:refused(_, _))}>{guidance()}</p>
-      if not aiming.is_hovering and play.forecast is some(:allowed(_)) {
-        <button class="primary" on.click={play.inject()}>"Inject"</button>
+      <p role="status" class.refused={aiming.forecast is some(:refused(_, _))}>{guidance()}</p>
+      if aiming.has_inject_button {
+        <button class="primary" on.click={aiming.inject()}>"Inject"</button>
       }
     </div>
   </div>
 }
 
 fn guidance() -> Text {
-  match play.forecast {
+  match aiming.forecast {
     some(:allowed(day)) => words.forecast(play.current, day)
     some(:refused(_, reason)) => words.refusal(reason)
-    none if play.hint == :dead_end => "This mountain can't be finished from here. Undo a day."
-    none if play.hint is some(:other_lens(other)) =>
-      words.other_lens(play.current.lenses[play.chosen], other)
+    none if hint_button.answer == :dead_end => "This mountain can't be finished from here. Undo a day."
+    none if hint_button.answer is some(:other_lens(other)) =>
+      words.other_lens(play.current.lenses[play.picked], other)
     none if play.can_move => "Pick a spot in the rock, and inject magma there."
     none => ""
   }
@@ -52,12 +53,12 @@ fn animate(element: HTMLCanvasElement) {
   loop {
     now = await Window.next_frame()
     picture.paint(pen, night.scene_now(play.current, is_won: play.outcome == :won), now / 1000.0)
-    match play.forecast {
+    match aiming.forecast {
       some(:allowed(day)) => preview.paint_allowed(pen, day)
       some(:refused(injection, _)) => preview.paint_refused(pen, injection)
       none => {}
     }
 
-    if play.hint is some(:winning_move(injection)) { preview.paint_hint(pen, injection) }
+    if hint_button.mark() is some(injection) { preview.paint_hint(pen, injection) }
   }
 }
