@@ -49,6 +49,18 @@ pub fn inject() {
   if @forecast is some(:allowed(day)) { play.spend(day) }
 }
 
+// On a button or in the number field, Enter and Space are for that control.
+pub fn press_key(event: KeyEvent) {
+  if canvas.has_focus() {
+    if event.shift { return }
+    if event.key == " " { event.prevent_default() }
+    if event.key is "Enter" | " " { inject() }
+  } else if event.key == "Enter" and event.target_is_self and not event.repeat {
+    // A mouse can aim while nothing has the focus. A held Enter is left over from a card's button.
+    inject()
+  }
+}
+
 pub fn begin_day() {
   @aim = none
   @is_held = false
@@ -79,8 +91,7 @@ pub fn step_off_mark() {
   if @aim == hint_button.mark()?.at { @aim = none }
 }
 
-// When a key or Hint scrolls the page, the cell that comes under the mouse isn't a move of the
-// mouse.
+// A scroll by a key or Hint may bring another cell under the mouse, which doesn't count as a move.
 pub fn keep_aim_through(scroll: fn()) {
   scroll()
   @mouse_cell = cell_under_mouse()

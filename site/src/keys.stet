@@ -21,9 +21,7 @@ pub const commands: List<Command<Action>> = [
 var listener = Listener()
 
 pub fn press(event: KeyEvent) {
-  // A mouse can aim while nothing has the focus. A held Enter is left over from a card's button.
-  if event.key == "Enter" and event.target_is_self and not event.repeat { aiming.inject() }
-
+  aiming.press_key(event)
   wanted = @listener.press(event, commands) else return
   match wanted {
     :nudge(across, up) => aiming.nudge(across, up)

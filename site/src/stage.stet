@@ -23,8 +23,6 @@ pub view Stage() {
       on.pointerup={aiming.release(event)}
       on.pointercancel={aiming.cancel()}
       on.pointerleave={aiming.leave()}
-      on.keydown.enter={aiming.inject()}
-      on.keydown.space.prevent={aiming.inject()}
     ></canvas>
     <Result/>
     <div class="caption" class.ended={play.outcome != :playing}>
