@@ -38,10 +38,10 @@ fn guidance() -> Text {
   match aiming.forecast {
     some(:allowed(day)) => words.forecast(play.current, day)
     some(:refused(_, reason)) => words.refusal(reason)
-    none if hint_button.answer == :dead_end => "This mountain can't be finished from here. Undo a day."
+    none if hint_button.answer == :dead_end => words.dead_end
     none if hint_button.answer is some(:other_lens(other)) =>
       words.other_lens(play.current.lenses[play.picked], other)
-    none if play.can_move => "Pick a spot in the rock, and inject magma there."
+    none if play.can_move => words.nothing_aimed
     none => ""
   }
 }

@@ -1,8 +1,10 @@
-// The sentences that tell the player what a move would do, and what went wrong.
+// Every sentence of the line under the picture, and the card's words for what went wrong.
 import ./rules/changes { Changes }
 import ./rules/game { Day, Game, Mishap }
 import ./rules/lens { Lens }
 import ./rules/mountain { Refusal }
+
+pub const nothing_aimed = "Pick a spot in the rock, and inject magma there."
 
 pub table refusal(reason: Refusal) -> Str {
   :off_the_edge    => "The whole lens has to fit inside the picture."
@@ -17,6 +19,9 @@ pub table mishap(what: Mishap) -> Str {
   :flooded     => "The meadow is flooded"
   :out_of_days => "The days have run out"
 }
+
+// Hint's two answers that have no mark. For a mark, the line is the forecast of its move.
+pub const dead_end = "This mountain can't be finished from here. Undo a day."
 
 pub fn other_lens(picked: Lens, other: Lens) -> Text {
   "The {picked.title} has no good place today. Pick the {other.title}, and ask again."
