@@ -4,8 +4,8 @@ import widgets/tooltips { Tooltips }
 import ./aiming
 import ./keys
 import ./panel { Panel, Story }
+import ./peaks { Peaks }
 import ./stage { Stage }
-import ./trail { Trail }
 import ./wilds { Grades }
 
 // As JavaScript, the hardest wild mountains and hints would take a phone over two seconds.
@@ -25,7 +25,7 @@ view Page() {
     on.pointermove={aiming.track_mouse(event)}
     on.pointerleave={aiming.lose_mouse()}
   >
-    <header><h1>"The Swelling Mountain"</h1><Trail/><Grades/></header>
+    <header><h1>"The Swelling Mountain"</h1><Peaks/><Grades/></header>
     <Story/>
     <Stage/>
     <Panel/>

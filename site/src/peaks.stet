@@ -1,10 +1,10 @@
-// The row of mountains to choose from. None is locked.
+// The row of twelve mountains to choose from. None is locked.
 import icons { Icon }
 import ./play
 import ./progress
 import ./rules/levels
 
-pub view Trail() {
+pub view Peaks() {
   <nav aria-label="Mountains">
     for index, level in levels.all key index {
       is_finished = progress.is_finished(level.name)
