@@ -36,14 +36,7 @@ pub fn solve_within(game: Game, days: Int) -> List<Injection>? {
     :playing => if days == 0 { return none }
   }
 
-  options = choices(game)
-  for at, injection in options {
-    invariant every tried in options[..at] { is_dead_end(game, tried, days) }
-
-    day = game.play(injection) catch _ { panic("a choice is never refused") }
-    if solve_within(day.game, days - 1) is some(rest) { return [injection] + rest }
-  }
-
+  if first_win(game, choices(game), days) is some(moves) { return moves }
   proof dead_ends_are_hopeless(game, days)
   none
 }
@@ -57,18 +50,31 @@ pub fn place_for(game: Game, lens: Lens) -> Injection? {
   }
 
   if game.outcome() != :playing { return none }
-  (days, options) = (game.lenses.size, choices_of(game.mountain, lens))
+  options = choices_of(game.mountain, lens)
+  if first_win(game, options, game.lenses.size) is some(moves) { return moves[0] }
+  proof dead_ends_open_no_win(game, lens)
+  none
+}
+
+// Tries each option as today's move, and returns the first win that it finds.
+fn first_win(game: Game, options: [Injection], days: Int) -> List<Injection>? {
+  proved require days > 0 and standing(game) == :playing
+  proved require every option in options { game.lenses.has(option.lens) }
+  claim if result is some(moves) {
+    0 < moves.size <= days and options.has(moves[0]) and wins(game, moves)
+  }
+
+  claim if result is none {
+    every option in options { is_dead_end(game, option, days) }
+  }
+
   for at, injection in options {
     invariant every tried in options[..at] { is_dead_end(game, tried, days) }
 
     day = game.play(injection) catch _ { panic("a choice is never refused") }
-    if solve_within(day.game, days - 1) is some(rest) {
-      prove wins(game, [injection] + rest)
-      return injection
-    }
+    if solve_within(day.game, days - 1) is some(rest) { return [injection] + rest }
   }
 
-  proof dead_ends_open_no_win(game, lens)
   none
 }
 

@@ -68,12 +68,7 @@ spec fn stands_in(mountain: Mountain, high: Injection, low: Injection) -> Bool {
 // If every move that's tried is a dead end, then so is every move that's skipped.
 proof fn dead_ends_are_hopeless(game: Game, days: Int) {
   require standing(game) == :playing
-  require every injection: Injection {
-    if game.lenses.has(injection.lens) and is_kept(game.mountain, injection) {
-      is_dead_end(game, injection, days)
-    }
-  }
-
+  require every lens in game.lenses { are_dead_ends(game, lens, days) }
   claim is_hopeless(game, days)
 
   prove every other: Game {
