@@ -9,11 +9,15 @@ import ./rules/lens { Injection }
 pub const id = "mountain"
 const selector = "#{id}"
 
-pub fn box() -> Rect { page.rect(selector) else panic("the picture is always drawn") }
+pub fn box() -> Rect {
+  page.rect(selector) else panic("the picture is always drawn")
+}
 
 pub fn has_focus() -> Bool { document.active_element?.id == id }
 
-pub fn focus(may_scroll: Bool) { document.element(selector).focus(prevent_scroll: not may_scroll) }
+pub fn focus(may_scroll: Bool) {
+  document.element(selector).focus(prevent_scroll: not may_scroll)
+}
 
 // False if that place in the window is off the picture, or the help or a toast is in between.
 pub fn shows_at(place: Point) -> Bool { document.element_from_point(place.x, place.y)?.id == id }
