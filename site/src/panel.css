@@ -3,7 +3,7 @@
 .story h2 { font-size: 1.6rem; color: var(--ember) }
 .story .badge { margin: 0 }
 .story .advice { width: 100%; margin-top: 0.4rem; font-size: 1rem; line-height: 1.45; color: var(--cream) }
-.story .missing { margin: 0.4rem 0 0; font-size: 1rem; color: #ff9d8f }
+.story .missing { margin: 0.4rem 0 0; font-size: 1rem; color: var(--alarm) }
 
 /* A press on any button can bring this message, so it takes the advice's place and moves nothing. */
 .mistyped { position: relative }
@@ -43,16 +43,8 @@ h3 {
 .goals { display: grid; gap: 0.4rem; margin: 0; padding: 0; list-style: none }
 .goals li { display: flex; align-items: center; gap: 0.6rem; margin: 0; padding: 0.6rem 0.8rem; border-radius: var(--radius); background: var(--slab) }
 .goals b { margin-left: auto }
-.goals .harmed { color: #ff9d8f }
+.goals .harmed { color: var(--alarm) }
 .goals .met { color: var(--grass) }
 
-.extras { display: flex; flex-wrap: wrap; justify-content: space-between; gap: 0.5rem; margin: auto 0 3.8rem }
-
-@media (max-width: 820px), (max-width: 34em) {
-  .story h2 { font-size: 1.2rem }
-  .story .advice { margin-top: 0.1rem; font-size: 0.9rem }
-  aside { gap: 0.9rem; padding: 0 }
-  .extras { margin: 0 }
-  .lens { min-height: 5rem }
-  .lens svg { width: 2.4rem; margin-bottom: 0.2rem }
-}
+/* The button sinks to the foot of the picture, and leaves the caption's room below it. */
+.how-to-play { display: flex; margin: auto 0 var(--caption-height) }

@@ -50,7 +50,7 @@ pub view Panel() {
         <Icon name={icons.lightbulb}/>"Hint"
       </button>
     </div>
-    <div class="extras"><Help/></div>
+    <div class="how-to-play"><Help/></div>
   </aside>
 }
 

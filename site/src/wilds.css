@@ -1,4 +1,4 @@
-nav { display: grid; grid-template-columns: repeat(3, minmax(0, 1fr)); gap: 0.4rem; flex: 0 0 15rem }
+.grades { display: grid; grid-template-columns: repeat(3, minmax(0, 1fr)); gap: 0.4rem; flex: 0 0 15rem }
 
 .grade {
   display: flex;
@@ -23,7 +23,3 @@ form button { flex: none; background: var(--slab) }
 
 /* A phone zooms in on a field whose text is any smaller. */
 input { flex: 1; width: 0; min-width: 0; font-size: 1rem }
-
-@media (max-width: 820px), (max-width: 34em) {
-  nav { flex-grow: 1 }
-}

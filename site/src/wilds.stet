@@ -8,7 +8,7 @@ import ./progress
 import ./rules/wild/grades { Grade, Wild, last_number }
 
 pub view Grades() {
-  <nav aria-label="Wild mountains">
+  <nav class="grades" aria-label="Wild mountains">
     for grade in Grade.all {
       count = progress.finished_in(grade)
       <button
