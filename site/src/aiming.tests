@@ -11,11 +11,7 @@ import ./words
 
 with test_tabs
 
-fn open_steep_1() -> BrowserTab {
-  tab = open_at("/?wild=steep-1")
-  tab.resize(1280, 900)
-  tab
-}
+fn open_steep_1() -> BrowserTab { open_at("/?wild=steep-1", window: (1280, 900)) }
 
 // Clicks wherever the mouse is, and waits for the night to pass.
 fn click(tab: BrowserTab) {
@@ -141,8 +137,7 @@ test "Enter makes the mouse's move while nothing has the focus" {
 }
 
 test "Enter on a lens's button is for that button, and a click still makes the move" {
-  tab = open_game(mountain: 5)
-  tab.resize(1280, 900)
+  tab = open_game(mountain: 5, window: (1280, 900))
   tab.click("Dome 9 cells")
   aim(tab, 17, 1)
   expect caption(tab) == "Dome in column 18, 7 deep: tunnels join."
@@ -154,8 +149,7 @@ test "Enter on a lens's button is for that button, and a click still makes the m
 }
 
 test "an Enter that's still held from the card's button makes no move" {
-  tab = open_game()
-  tab.resize(1280, 900)
+  tab = open_game(window: (1280, 900))
   helpers.inject(tab, 12, 7)
   expect tab.is_visible("The days have run out")
   tab.key_down("enter")

@@ -38,16 +38,14 @@ test "a refused injection says why, and costs no day" {
 }
 
 test "granite refuses a lens, which costs no day" {
-  tab = open_at("/?wild=steep-1")
-  tab.resize(1280, 900)
+  tab = open_at("/?wild=steep-1", window: (1280, 900))
   inject(tab, 11, 0)
   expect caption(tab) == "Granite is too hard for magma to get into."
   expect days_left(tab) == "2 days of swelling left"
 }
 
 test "so does a column that would grow too tall" {
-  tab = open_game(mountain: 9)
-  tab.resize(1280, 900)
+  tab = open_game(mountain: 9, window: (1280, 900))
   inject(tab, 21, 0)
   tab.click("Dome 9 cells")
   inject(tab, 21, 0)

@@ -6,8 +6,7 @@ import ./helpers { days_left, follow_hint, open_game }
 with test_tabs
 
 test "a mountain's own button leaves its game alone, and another mountain drops it" {
-  tab = open_game(mountain: 5)
-  tab.resize(1280, 900)
+  tab = open_game(mountain: 5, window: (1280, 900))
   follow_hint(tab)
   tab.click("5. Two Breaks")
   expect days_left(tab) == "1 day of swelling left"

@@ -1,16 +1,33 @@
 // Steps and questions that the page tests share.
-import test_tabs { BoundingBox, BrowserTab, TestColor, css, open_tab, wait }
+import json
+import test_tabs { BoundingBox, BrowserTab, TestColor, css, open_blank_tab, wait }
 
-pub fn open_at(address: Str, browser: Str = "tab") -> BrowserTab {
-  tab = open_tab(address, browser: browser)
-  tab.set_frame_rate(4)
+// Sets the browser up, and opens the page in it. `finished` replaces what's saved, which is written
+// out as the page wrote it before there were wild mountains. Few frames make a test quick.
+pub fn open_at(
+  address: Str,
+  browser: Str = "tab",
+  window: (Int, Int) = (1280, 800),
+  has_touch: Bool = false,
+  finished: List<Text>? = none,
+  frame_rate: Int = 4,
+) -> BrowserTab {
+  tab = open_blank_tab(browser: browser)
+  if has_touch { tab.add_touch_screen() }
+  tab.resize(window.0, window.1)
+  if finished is some(names) {
+    tab.store(:local, "progress", `{"finished":` + json.encode<List<Text>>(names) + "}")
+  }
+
+  tab.visit(address)
+  tab.set_frame_rate(frame_rate)
   wait(300ms)
   tab
 }
 
-pub fn open_game(mountain: Int = 1) -> BrowserTab {
-  tab = open_tab("/")
-  tab.set_frame_rate(4)
+// Opens one of the twelve, by its button.
+pub fn open_game(mountain: Int = 1, window: (Int, Int) = (1280, 800)) -> BrowserTab {
+  tab = open_at("/", window: window)
   tab.click(css(".peak", text: "{mountain}"))
   wait(300ms)
   tab

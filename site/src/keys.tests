@@ -50,8 +50,7 @@ fn press_times(tab: BrowserTab, key: Str, times: Int) {
 }
 
 test "the arrow keys begin in the middle, and keep the aim in the rock" {
-  tab = open_game()
-  tab.resize(1280, 900)
+  tab = open_game(window: (1280, 900))
   press_times(tab, "down", 4)
   expect caption(tab) == "Dome in column 13, 9 deep: tunnels join, 1 boulder rolls."
   press_times(tab, "left", 20)
@@ -64,8 +63,7 @@ test "the arrow keys begin in the middle, and keep the aim in the rock" {
 }
 
 test "L goes round the lenses, and neither it nor H does anything in the night" {
-  tab = open_game(mountain: 9)
-  tab.resize(1280, 900)
+  tab = open_game(mountain: 9, window: (1280, 900))
   press_times(tab, "l", 2)
   expect picked(tab) == "Dome"
   tab.press("l")

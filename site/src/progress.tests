@@ -1,4 +1,3 @@
-import json
 import test_tabs { BrowserTab, css, open_blank_tab }
 import ./helpers {
   choose_grade, choose_wild, click_cell, days_left, enter_number, follow_hint, follow_hints, inject,
@@ -29,8 +28,7 @@ test "a loss isn't counted, and a win leads on to the next mountain" {
 
 test "Undo doesn't take a win back, and the next mountain goes round from the twelfth" {
   set_time_limit(120s)
-  tab = open_game()
-  tab.resize(1280, 900)
+  tab = open_game(window: (1280, 900))
   follow_hint(tab)
   tab.click("12. The Swelling Mountain")
   follow_hints(tab)
@@ -57,14 +55,7 @@ test "a save that can't be read starts from the first mountain" {
 
 fn counts(tab: BrowserTab) -> List<Text> { tab.texts(css(".grade small")) }
 
-// The save is written out as the page wrote it before there were wild mountains.
-fn open_with_finished(names: [Text]) -> BrowserTab {
-  tab = open_blank_tab()
-  tab.store(:local, "progress", `{"finished":` + json.encode<List<Text>>(names) + "}")
-  tab.visit("/")
-  tab.set_frame_rate(1)
-  tab
-}
+fn open_with_finished(names: [Text]) -> BrowserTab { open_at("/", finished: names, frame_rate: 1) }
 
 fn names_in(grade: Grade) -> List<Text> { grade.mountains().map(wild => wild.name()) }
 

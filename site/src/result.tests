@@ -1,7 +1,6 @@
 // The card has a place of its own, and comes into view. test/large_text.mjs tries it with large
 // text.
-import json
-import test_tabs { BrowserTab, css, open_blank_tab, wait }
+import test_tabs { BrowserTab, css, wait }
 import ./helpers { click_cell, follow_hints, inject, is_on_screen, open_at }
 import ./rules/levels
 import ./rules/wild/grades { Grade }
@@ -31,8 +30,9 @@ test "so does the losing card" {
   expect_card(tab, "Take it back", height)
 }
 
-// Begins the last night before each kind of card, and returns its button's label, if it has one.
-fn begin_each_last_night(tab: BrowserTab) -> Text? {
+// Begins the last night before each kind of card, and also returns its button's label, if it has
+// one.
+fn begin_each_last_night(window: (Int, Int)) -> (BrowserTab, Text?) {
   twelve = levels.all.map(level => level.name)
   gentle = Grade.gentle.mountains().map(wild => wild.name())
   (finished, address, is_won, button) = each<(List<Text>, Text, Bool, Text?)>(
@@ -41,24 +41,20 @@ fn begin_each_last_night(tab: BrowserTab) -> Text? {
     (twelve[1..], "/", true, "Play Gentle 1"),
     (gentle[1..], "/?wild=gentle-1", true, none),
   )
-  tab.store(:local, "progress", `{"finished":` + json.encode<List<Text>>(finished) + "}")
-  tab.visit(address)
-  tab.set_frame_rate(4)
+  tab = open_at(address, window: window, finished: finished)
   if is_won {
     for key in ["h", "enter"] { tab.press(key) }
   } else {
     click_cell(tab, 12, 7)
   }
 
-  button
+  (tab, button)
 }
 
 test "every card comes into view under the picture, and covers nothing, in any window" {
   set_time_limit(120s)
   (width, height) = each((280, 240), (390, 800), (667, 375), (844, 390), (1366, 650))
-  tab = open_blank_tab()
-  tab.resize(width, height)
-  button = begin_each_last_night(tab)
+  (tab, button) = begin_each_last_night((width, height))
 
   // The player has gone to one end of the page in the night.
   tab.scroll_by(css("main"), 0.0, each(-2000.0, 2000.0))

@@ -1,5 +1,5 @@
 // Hint's answer has to be on the screen when it's given.
-import test_tabs { BoundingBox, BrowserTab, css, open_blank_tab, role, wait }
+import test_tabs { BoundingBox, BrowserTab, css, role, wait }
 import ./helpers { caption, is_on_screen, open_at, open_game, pick }
 import ./rules/cell { Spot }
 import ./rules/lens { Injection }
@@ -8,16 +8,6 @@ import ./rules/levels
 with test_tabs
 
 const steep_1_mark = Injection { lens: :blister, at: Spot { column: 16, row: 2 } }
-
-fn open_phone(address: Str, width: Int, height: Int) -> BrowserTab {
-  tab = open_blank_tab()
-  tab.add_touch_screen()
-  tab.resize(width, height)
-  tab.visit(address)
-  tab.set_frame_rate(4)
-  wait(300ms)
-  tab
-}
 
 fn box_of(tab: BrowserTab, mark: Injection) -> BoundingBox {
   picture = tab.bounding_box(css("canvas"))
@@ -39,7 +29,7 @@ fn answer(tab: BrowserTab, mark: Injection?) -> List<BoundingBox> {
 
 test "on a phone that's held sideways, Hint brings its mark, its line and Inject into view" {
   (width, height) = each((667, 375), (844, 390))
-  tab = open_phone("/?wild=steep-1", width, height)
+  tab = open_at("/?wild=steep-1", window: (width, height), has_touch: true)
   tab.tap("Hint")
   expect caption(tab).starts_with("Blister in column 17, 7 deep")
   expect answer(tab, steep_1_mark).all(box => is_on_screen(box, height))
@@ -47,7 +37,7 @@ test "on a phone that's held sideways, Hint brings its mark, its line and Inject
 
 test "on a phone that's held sideways, the advice to pick another lens comes into view" {
   (width, height) = each((667, 375), (844, 390))
-  tab = open_phone("/?wild=steep-20", width, height)
+  tab = open_at("/?wild=steep-20", window: (width, height), has_touch: true)
   tab.tap("Hint")
   expect caption(tab) == "The Sill has no good place today. Pick the Dome, and ask again."
   expect answer(tab, none).all(box => is_on_screen(box, height))
@@ -64,8 +54,7 @@ test "the aim stays on the mark when a click on Hint scrolls the page" {
 }
 
 test "Hint scrolls nothing if its answer is in view" {
-  tab = open_at("/?wild=steep-1")
-  tab.resize(1280, 900)
+  tab = open_at("/?wild=steep-1", window: (1280, 900))
   picture = tab.bounding_box(css("canvas"))
   each(tab.click("Hint"), tab.press("h"))
   wait(300ms)
@@ -121,7 +110,7 @@ test "from anywhere in any window, Hint's answer is in view, and the page scroll
 test "a toast doesn't hide Hint's answer" {
   (width, height) = each((667, 375), (390, 500), (844, 390))
   (address, mark) = each(("/?wild=steep-1", some(steep_1_mark)), ("/?wild=steep-20", none))
-  tab = open_phone(address, width, height)
+  tab = open_at(address, window: (width, height), has_touch: true)
   tab.tap("Copy link")
   wait(300ms)
   tab.tap("Hint")

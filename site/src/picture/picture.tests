@@ -1,6 +1,6 @@
 // This reads each mountain's whole picture back, and compares it with the game.
 import test_tabs { BrowserTab, open_blank_tab, wait }
-import ../helpers { color }
+import ../helpers { color, open_at }
 import ../pixels {
   cells_of, expect_picture, lit, open_full_size, open_wild_full_size, probe, unlit,
 }
@@ -58,10 +58,7 @@ test "a chamber that the marmot can walk to is lit all through" {
 }
 
 test "a picture that's 300 pixels wide has its lowest rows" {
-  tab = open_blank_tab()
-  tab.resize(300, 600)
-  tab.visit("/")
-  wait(300ms)
+  tab = open_at("/", window: (300, 600))
   seen = color(tab, 4, 3)
   expect (seen.r, seen.g, seen.b) == unlit
 }
