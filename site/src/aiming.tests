@@ -1,7 +1,9 @@
 // The mouse, the keys and Hint share one aim. These check who has it, and what a click then does.
 import random
 import test_tabs { BrowserTab, css, role, wait }
-import ./helpers { aim, caption, days_left, open_at, open_game, picked, pixel }
+import ./grid { cell_under, pixel }
+import ./helpers { aim, caption, days_left, open_at, open_game, picked }
+import ./pixels { is_molten }
 import ./rules/cell { Spot }
 import ./rules/game { Game }
 import ./rules/lens { Injection, Lens }
@@ -24,11 +26,6 @@ fn click(tab: BrowserTab) {
 fn twitch(tab: BrowserTab, column: Int, row: Int) {
   (x, y) = pixel(tab, column, row)
   tab.point_at(css("canvas"), x + 2.0, y)
-}
-
-fn is_molten(tab: BrowserTab, column: Int, row: Int) -> Bool {
-  seen = helpers.color(tab, column, row)
-  seen.r > 250 and seen.b < 140
 }
 
 // A blister is two cells thick only in its middle column.
@@ -196,17 +193,6 @@ test "with the mouse on the picture, Inject shows after H but not after an arrow
   expect not tab.is_visible(role(:button, "Inject"))
   tab.press("h")
   expect tab.is_visible(role(:button, "Inject"))
-}
-
-// The cell at a point of the window, or none if that's off the picture.
-fn cell_under(tab: BrowserTab, x: F64, y: F64) -> Spot? {
-  picture = tab.bounding_box(css("canvas"))
-  size = picture.width / 24.0
-  if not (picture.y <= y < picture.y + picture.height) { return none }
-  Spot {
-    column: try ((x - picture.x) / size).floor().to_int(),
-    row: try (16.25 - (y - picture.y) / size).floor().to_int(),
-  }
 }
 
 // Returns where that is in the window, since pointing may first scroll the picture into view.

@@ -1,7 +1,6 @@
 import test_tabs { css, wait }
-import ./helpers {
-  aim, caption, click_cell, days_left, goals, inject, lenses, open_at, open_game, pixel,
-}
+import ./grid { pixel }
+import ./helpers { aim, caption, click_cell, days_left, goals, inject, lenses, open_at, open_game }
 
 with test_tabs
 

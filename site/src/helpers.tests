@@ -1,6 +1,7 @@
 // Steps and questions that the page tests share.
 import json
-import test_tabs { BoundingBox, BrowserTab, TestColor, css, open_blank_tab, wait }
+import test_tabs { BoundingBox, BrowserTab, css, open_blank_tab, wait }
+import ./grid { pixel }
 
 // Sets the browser up, and opens the page in it. `finished` replaces what's saved, which is written
 // out as the page wrote it before there were wild mountains. Few frames make a test quick.
@@ -31,18 +32,6 @@ pub fn open_game(mountain: Int = 1, window: (Int, Int) = (1280, 800)) -> Browser
   tab.click(css(".peak", text: "{mountain}"))
   wait(300ms)
   tab
-}
-
-// The middle of a cell, in the canvas's pixels. The picture is 24 cells wide, and its lowest row
-// ends 16.25 cells from the top.
-pub fn pixel(tab: BrowserTab, column: Int, row: Int) -> (F64, F64) {
-  size = tab.bounding_box(css("canvas")).width / 24.0
-  ((F64(column) + 0.5) * size, (15.75 - F64(row)) * size)
-}
-
-pub fn color(tab: BrowserTab, column: Int, row: Int) -> TestColor {
-  (x, y) = pixel(tab, column, row)
-  tab.color_at(css("canvas"), x, y)
 }
 
 pub fn aim(tab: BrowserTab, column: Int, row: Int) {

@@ -1,5 +1,6 @@
 // Reads things back from the canvas, for the tests that compare the picture with the game.
-import test_tabs { BrowserTab, TestColor, css, wait }
+import test_tabs { BrowserTab, css, wait }
+import ./grid
 import ./helpers { open_at, open_game }
 import ./rules/boulders { Side }
 import ./rules/cell { Spot }
@@ -7,9 +8,13 @@ import ./rules/game { Game }
 import ./rules/spring
 import ./rules/wild/grades { Wild }
 
+// Red, green and blue, from 0 to 255.
+pub type Color = (Int, Int, Int)
+
 pub const white = (255, 255, 255)
 pub const lit = (255, 233, 184)
 pub const unlit = (26, 17, 20)
+pub const flag_red = (226, 59, 59)
 const full = (47, 168, 245)
 const dry = (111, 130, 150)
 
@@ -19,19 +24,36 @@ pub fn open_wild_full_size(wild: Wild) -> BrowserTab {
   at_full_size(open_at("/?wild={wild.slug()}"))
 }
 
-// At this size a cell is 40 pixels, so that thin lines fall on whole pixels.
+// At this width a cell is 40 pixels, so that thin lines fall on whole pixels.
+const full_width = 960.0
+
 fn at_full_size(take tab: BrowserTab) -> BrowserTab {
   tab.resize(1400, 834)
   wait(300ms)
-  expect tab.bounding_box(css("canvas")).width == 960.0
+  expect tab.bounding_box(css("canvas")).width == full_width
   tab
 }
 
-// The color that's some pixels to the right of a cell's middle, and some above it.
-pub fn probe(tab: BrowserTab, spot: Spot, right: Int, up: Int) -> (Int, Int, Int) {
-  (x, y) = (40 * spot.column + 20 + right, 630 - 40 * spot.row - up)
-  seen = tab.color_at(css("canvas"), F64(x), F64(y))
+fn color_at(tab: BrowserTab, x: F64, y: F64) -> Color {
+  seen = tab.color_at(css("canvas"), x, y)
   (seen.r, seen.g, seen.b)
+}
+
+// The color at a cell's middle, in a picture of any size.
+pub fn color_of(tab: BrowserTab, column: Int, row: Int) -> Color {
+  (x, y) = grid.pixel(tab, column, row)
+  color_at(tab, x, y)
+}
+
+// The color that's some pixels to the right of a cell's middle, and some above it, at full size.
+pub fn probe(tab: BrowserTab, spot: Spot, right: Int, up: Int) -> Color {
+  (x, y) = grid.middle_of(spot.column, spot.row, full_width)
+  color_at(tab, x + F64(right), y - F64(up))
+}
+
+pub fn is_molten(tab: BrowserTab, column: Int, row: Int) -> Bool {
+  (red, _, blue) = color_of(tab, column, row)
+  red > 250 and blue < 140
 }
 
 // Returns none if there's no boulder. An arrow has a shaft, and a barb on each side of its point.
@@ -97,11 +119,11 @@ fn has_door(game: Game, column: Int) -> Bool {
 }
 
 fn is_flagged(tab: BrowserTab, game: Game, column: Int) -> Bool {
-  probe(tab, above(game, column), 8, 38 + 40 * max(game.piles[column].size - 1, 0)) == (226, 59, 59)
+  probe(tab, above(game, column), 8, 38 + 40 * max(game.piles[column].size - 1, 0)) == flag_red
 }
 
 // True if the color shows anywhere across the cell, at that height above its middle.
-fn shows(tab: BrowserTab, spot: Spot, up: Int, color: (Int, Int, Int)) -> Bool {
+fn shows(tab: BrowserTab, spot: Spot, up: Int, color: Color) -> Bool {
   for right in -16..=16 {
     if probe(tab, spot, right, up) == color { return true }
   }

@@ -1,5 +1,6 @@
 // Hint's answer has to be on the screen when it's given.
 import test_tabs { BoundingBox, BrowserTab, css, role, wait }
+import ./grid { box_of }
 import ./helpers { caption, is_on_screen, open_at, open_game, pick }
 import ./rules/cell { Spot }
 import ./rules/lens { Injection }
@@ -8,17 +9,6 @@ import ./rules/levels
 with test_tabs
 
 const steep_1_mark = Injection { lens: :blister, at: Spot { column: 16, row: 2 } }
-
-fn box_of(tab: BrowserTab, mark: Injection) -> BoundingBox {
-  picture = tab.bounding_box(css("canvas"))
-  size = picture.width / 24.0
-  BoundingBox {
-    x: picture.x + size * F64(mark.first_column()),
-    y: picture.y + size * (16.25 - F64(mark.at.row + mark.lens.peak)),
-    width: size * F64(2 * mark.lens.radius + 1),
-    height: size * F64(mark.lens.peak),
-  }
-}
 
 // The line, and any mark with its Inject button.
 fn answer(tab: BrowserTab, mark: Injection?) -> List<BoundingBox> {

@@ -1,12 +1,13 @@
 // These read the drawing back from the canvas, and compare it with the levels' sketches.
 import test_tabs { BrowserTab, css, wait }
-import ./helpers { aim, caption, color, goals, inject, open_game }
+import ./helpers { aim, caption, goals, inject, open_game }
+import ./pixels { color_of, is_molten, lit, unlit, white }
 
 with test_tabs
 
 fn is_sky(tab: BrowserTab, column: Int, row: Int) -> Bool {
-  seen = color(tab, column, row)
-  seen.b > 180 and seen.b >= seen.r
+  (red, _, blue) = color_of(tab, column, row)
+  blue > 180 and blue >= red
 }
 
 test "each column is drawn to its height" {
@@ -20,12 +21,8 @@ test "each column is drawn to its height" {
 fn tunnels_in(tab: BrowserTab, row: Int) -> Text {
   List
     .filled_by(24, column => {
-      seen = color(tab, column, row)
-      match (seen.r, seen.g, seen.b) {
-        (255, 233, 184) => "o"
-        (26, 17, 20) => "."
-        else => "#"
-      }
+      seen = color_of(tab, column, row)
+      if seen == lit { "o" } else if seen == unlit { "." } else { "#" }
     })
     .join("")
 }
@@ -38,18 +35,12 @@ test "tunnels are lit as far as the marmot can walk" {
 
 // A boulder's middle is on the shaft of its white arrow.
 fn is_boulder(tab: BrowserTab, column: Int, row: Int) -> Bool {
-  seen = color(tab, column, row)
-  (seen.r, seen.g, seen.b) == (255, 255, 255)
+  color_of(tab, column, row) == white
 }
 
 test "a boulder stands on its column" {
   tab = open_game()
   expect is_boulder(tab, 13, 9) and not is_boulder(tab, 15, 8)
-}
-
-fn is_molten(tab: BrowserTab, column: Int, row: Int) -> Bool {
-  seen = color(tab, column, row)
-  seen.r > 250 and seen.b < 140
 }
 
 test "after a day, the picture has the lens, the joined tunnel and the boulder in its hollow" {
@@ -72,18 +63,18 @@ test "after a day, the picture has the lens, the joined tunnel and the boulder i
 test "aiming outlines the lens, the lifted tunnel and the boulder's end, until the mouse leaves" {
   tab = open_game()
   cells = [(12, 0), (12, 1), (14, 1), (15, 1), (14, 2), (12, 5), (12, 6), (15, 8)]
-  plain = cells.map(((column, row)) => color(tab, column, row))
+  plain = cells.map(((column, row)) => color_of(tab, column, row))
   aim(tab, 12, 1)
   wait(300ms)
-  is_marked = List.filled_by(cells.size, i => color(tab, cells[i].0, cells[i].1) != plain[i])
+  is_marked = List.filled_by(cells.size, i => color_of(tab, cells[i].0, cells[i].1) != plain[i])
   expect is_marked == [false, true, true, false, false, true, false, true]
 
   tab.hover(css("h1"))
   wait(300ms)
-  expect cells.map(((column, row)) => color(tab, column, row)) == plain
+  expect cells.map(((column, row)) => color_of(tab, column, row)) == plain
 }
 
-fn is_water(tab: BrowserTab, column: Int, row: Int) -> Bool { color(tab, column, row).b > 240 }
+fn is_water(tab: BrowserTab, column: Int, row: Int) -> Bool { color_of(tab, column, row).2 > 240 }
 
 test "raising the ground over the spring moves it to the gentians' side" {
   tab = open_game(mountain: 4)

@@ -1,8 +1,8 @@
 // This reads each mountain's whole picture back, and compares it with the game.
 import test_tabs { BrowserTab, open_blank_tab, wait }
-import ../helpers { color, open_at }
+import ../helpers { open_at }
 import ../pixels {
-  cells_of, expect_picture, lit, open_full_size, open_wild_full_size, probe, unlit,
+  Color, cells_of, color_of, expect_picture, lit, open_full_size, open_wild_full_size, probe, unlit,
 }
 import ../rules/cell { Spot }
 import ../rules/levels
@@ -11,7 +11,7 @@ import ../rules/wild/maker
 
 with test_tabs
 
-fn is_pink(color: (Int, Int, Int)) -> Bool { color.0 > color.2 > color.1 + 10 }
+fn is_pink(color: Color) -> Bool { color.0 > color.2 > color.1 + 10 }
 
 test "every mountain is drawn as it stands" {
   set_time_limit(5m)
@@ -29,7 +29,7 @@ test "every mountain is drawn as it stands" {
 }
 
 // Compares all that's between the middles of four cells, from the one at the lower left.
-fn expect_chamber(tab: BrowserTab, corner: Spot, shade: (Int, Int, Int)) {
+fn expect_chamber(tab: BrowserTab, corner: Spot, shade: Color) {
   for right in 0..=40 by 4 {
     for up in 0..=40 by 4 { expect probe(tab, corner, right, up) == shade }
   }
@@ -59,8 +59,7 @@ test "a chamber that the marmot can walk to is lit all through" {
 
 test "a picture that's 300 pixels wide has its lowest rows" {
   tab = open_at("/", window: (300, 600))
-  seen = color(tab, 4, 3)
-  expect (seen.r, seen.g, seen.b) == unlit
+  expect color_of(tab, 4, 3) == unlit
 }
 
 // Each is a window's width and height, and how many of the screen's pixels are across one of its.
@@ -84,8 +83,8 @@ test "on any screen, and after any other, a cell is drawn where a pointer would 
     if turn == 0 { tab.visit("/") }
     wait(300ms)
     for spot in start.mountain.spots(feature => feature == :tunnel) {
-      seen = color(tab, spot.column, spot.row)
-      expect (seen.r, seen.g, seen.b) == if start.burrow().has(spot) { lit } else { unlit }
+      seen = color_of(tab, spot.column, spot.row)
+      expect seen == if start.burrow().has(spot) { lit } else { unlit }
     }
   }
 }

@@ -2,7 +2,7 @@
 import test_tabs { BrowserTab, css, wait }
 import ../helpers { aim, caption, click_cell, pick }
 import ../pixels {
-  above, cells_of, columns_where, expect_picture, open_full_size, open_wild_full_size, probe,
+  Color, above, cells_of, columns_where, expect_picture, open_full_size, open_wild_full_size, probe,
   wet_columns, white,
 }
 import ../rules/cell { Spot }
@@ -20,7 +20,7 @@ const trail = (255, 225, 77)
 const stream = (79, 210, 255)
 
 // True if a line of this color, which may be dashed, runs along the bottom of the cell.
-fn is_underlined(tab: BrowserTab, spot: Spot, color: (Int, Int, Int)) -> Bool {
+fn is_underlined(tab: BrowserTab, spot: Spot, color: Color) -> Bool {
   [-6, -2, 2, 6].any(right => probe(tab, spot, right, -20) == color)
 }
 
