@@ -1,13 +1,11 @@
 import test_tabs { BrowserTab, css, wait }
 import ./helpers {
-  choose_grade, choose_wild, days_left, enter_number, follow_hint, lenses, open_at, title,
+  choose_grade, choose_wild, days_left, enter_number, follow_hint, lenses, no_such, open_at, title,
 }
 import ./pixels { expect_picture }
 import ./rules/wild/maker
 
 with test_tabs
-
-const no_such = "There's no such mountain."
 
 test "the address follows the open mountain, and Back passes over them all" {
   tab = open_at("/?from=elsewhere")

@@ -2,7 +2,7 @@
 import random
 import test_tabs { BrowserTab, css, role, wait }
 import ./grid { cell_under, pixel }
-import ./helpers { aim, caption, days_left, open_at, open_game, picked }
+import ./helpers { aim, caption, days_left, no_aim, no_win, open_at, open_game, picked }
 import ./pixels { is_molten }
 import ./rules/cell { Spot }
 import ./rules/game { Game }
@@ -98,7 +98,7 @@ test "an arrow key's aim stays when the mouse slips off the picture, but not pas
   expect caption(tab) == "Blister in column 4, 5 deep: the ground rises."
   aim(tab, 2, 0)
   tab.hover(css("h1"))
-  expect caption(tab) == "Pick a spot in the rock, and inject magma there."
+  expect caption(tab) == no_aim
 }
 
 test "a twitch doesn't hide a hint that has no mark, and a click then goes under the mouse" {
@@ -106,7 +106,7 @@ test "a twitch doesn't hide a hint that has no mark, and a click then goes under
   helpers.inject(tab, 2, 0)
   tab.press("h")
   twitch(tab, 2, 0)
-  expect caption(tab) == "This mountain can't be finished from here. Undo a day."
+  expect caption(tab) == no_win
   click(tab)
   expect tab.is_visible("The days have run out") and is_molten(tab, 0, 0)
 }
@@ -115,7 +115,7 @@ test "on a new day, nothing is aimed until the mouse stirs or clicks" {
   tab = open_steep_1()
   aim(tab, 2, 0)
   for key in ["h", "r"] { tab.press(key) }
-  expect caption(tab) == "Pick a spot in the rock, and inject magma there."
+  expect caption(tab) == no_aim
   if each(false, true) {
     twitch(tab, 2, 0)
     expect caption(tab).starts_with("Blister in column 3,")

@@ -1,6 +1,8 @@
 import test_tabs { css, wait }
 import ./grid { pixel }
-import ./helpers { aim, caption, click_cell, days_left, goals, inject, lenses, open_at, open_game }
+import ./helpers {
+  aim, caption, click_cell, days_left, goals, inject, lenses, no_aim, open_at, open_game,
+}
 
 with test_tabs
 
@@ -29,7 +31,7 @@ test "a refused injection says why, and costs no day" {
     (12, 2, "Too close! Magma can't touch a tunnel."),
     (1, 0, "The whole lens has to fit inside the picture."),
     (18, 11, "That would erupt. The whole lens needs rock above it."),
-    (3, 12, "Pick a spot in the rock, and inject magma there."),
+    (3, 12, no_aim),
   ] {
     inject(tab, column, row)
     expect caption(tab) == reason and lenses(tab) == ["Dome 9 cells"]

@@ -3,6 +3,11 @@ import json
 import test_tabs { BoundingBox, BrowserTab, css, open_blank_tab, wait }
 import ./grid { pixel }
 
+// These are spelled out again here, so that they check the page's words.
+pub const no_such = "There's no such mountain."
+pub const no_aim = "Pick a spot in the rock, and inject magma there."
+pub const no_win = "This mountain can't be finished from here. Undo a day."
+
 // Sets the browser up, and opens the page in it. `finished` replaces what's saved, which is written
 // out as the page wrote it before there were wild mountains. Few frames make a test quick.
 pub fn open_at(

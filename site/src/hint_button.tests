@@ -1,5 +1,7 @@
 import test_tabs { BrowserTab, css, role, wait }
-import ./helpers { caption, days_left, follow_hints, open_at, open_game, pick, picked }
+import ./helpers {
+  caption, days_left, follow_hints, no_aim, no_win, open_at, open_game, pick, picked,
+}
 
 with test_tabs
 
@@ -20,9 +22,9 @@ test "a hint says so when the game can no longer be won" {
   tab = open_game(mountain: 5)
   helpers.inject(tab, 3, 0)
   tab.click("Hint")
-  expect caption(tab) == "This mountain can't be finished from here. Undo a day."
+  expect caption(tab) == no_win
   tab.click("Undo")
-  expect caption(tab) == "Pick a spot in the rock, and inject magma there."
+  expect caption(tab) == no_aim
 }
 
 test "a hint goes on from the player's own first day" {
@@ -57,8 +59,6 @@ test "a mouse that only crosses the picture leaves it as it was, with any hint o
     expect tab.texts(css(".caption")) == before
   }
 }
-
-const no_aim = "Pick a spot in the rock, and inject magma there."
 
 // True if the line is about this place, at one of these depths.
 fn is_aimed(tab: BrowserTab, place: Str, depths: [Int]) -> Bool {
@@ -162,5 +162,5 @@ test "a dead end is one for every lens" {
   tab.click("Hint")
   pick(tab, 2)
   expect picked(tab) == "Dome"
-  expect caption(tab) == "This mountain can't be finished from here. Undo a day."
+  expect caption(tab) == no_win
 }

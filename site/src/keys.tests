@@ -1,5 +1,5 @@
 import test_tabs { BrowserTab, css, role, wait }
-import ./helpers { aim, caption, click_cell, lenses, open_game, picked }
+import ./helpers { aim, caption, click_cell, lenses, no_aim, open_game, picked }
 
 with test_tabs
 
@@ -76,5 +76,5 @@ test "L goes round the lenses, and neither it nor H does anything in the night" 
 
   // The aim would go back to a mark, and a hint with no mark would show its sentence.
   tab.hover(css("h1"))
-  expect caption(tab) == "Pick a spot in the rock, and inject magma there."
+  expect caption(tab) == no_aim
 }

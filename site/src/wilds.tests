@@ -1,11 +1,10 @@
 import test_tabs { css, role, wait }
 import ./helpers {
-  choose_grade, choose_wild, days_left, enter_number, follow_hint, lenses, open_game, title,
+  choose_grade, choose_wild, days_left, enter_number, follow_hint, lenses, no_such, open_game,
+  title,
 }
 
 with test_tabs
-
-const no_such = "There's no such mountain."
 
 test "each grade opens its first mountain, which its hints win on the last day" {
   (tab, grade) = (open_game(), each(Grade.all))

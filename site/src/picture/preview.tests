@@ -1,6 +1,6 @@
 // These compare the preview with a day, and then the next morning's picture with the same day.
 import test_tabs { BrowserTab, css, wait }
-import ../helpers { aim, caption, click_cell, pick }
+import ../helpers { aim, caption, click_cell, no_win, pick }
 import ../pixels {
   Color, above, cells_of, columns_where, expect_picture, open_full_size, open_wild_full_size, probe,
   wet_columns, white,
@@ -203,6 +203,6 @@ test "a dead end has no mark" {
   expect caption(tab).starts_with("Blister in column 2, 3 deep:")
   helpers.inject(tab, at.column, at.row)
   tab.click("Hint")
-  expect caption(tab) == "This mountain can't be finished from here. Undo a day."
+  expect caption(tab) == no_win
   expect marks(tab, start.play(Injection { lens: :blister, at }).game).is_empty()
 }

@@ -1,13 +1,13 @@
 import ../rules/cell { Spot }
 import ../rules/levels
 
-fn first_win() -> Replay {
-  level = levels.all[0]
+fn opening_of(mountain: Int) -> Replay {
+  level = levels.all[mountain - 1]
   Replay { before: level.start, day: level.start.play(level.opening) }
 }
 
 fn boulder_spot(elapsed: Duration) -> Spot {
-  layout.spot_at(first_win().scene(elapsed).boulders()[0].1)
+  layout.spot_at(opening_of(1).scene(elapsed).boulders()[0].1)
 }
 
 test "the boulder rides up with the ground, and then rolls a column at a time" {
@@ -19,13 +19,8 @@ test "the boulder rides up with the ground, and then rolls a column at a time" {
 }
 
 test "the skyline doesn't jump when the swelling ends" {
-  (last, next) = (first_win().scene(1399ms).skyline(), first_win().scene(1400ms).skyline())
+  (last, next) = (opening_of(1).scene(1399ms).skyline(), opening_of(1).scene(1400ms).skyline())
   for column, top in last { expect (top.y - next[column].y).abs() < 0.1 }
-}
-
-fn opening_of(mountain: Int) -> Replay {
-  level = levels.all[mountain - 1]
-  Replay { before: level.start, day: level.start.play(level.opening) }
 }
 
 test "as the swelling ends, every tunnel and vein has been carried to where the day leaves it" {
@@ -38,7 +33,7 @@ test "as the swelling ends, every tunnel and vein has been carried to where the 
 }
 
 test "the cell that a lens goes in at rises, and the one under it stays" {
-  scene = first_win().scene(1399ms)
+  scene = opening_of(1).scene(1399ms)
   rows = [0, 1].map(row => layout.spot_at(scene.center_of(Spot { column: 12, row })).row)
   expect rows == [0, 4]
 }

@@ -1,8 +1,5 @@
+import ./lens { blister }
 import ./mountain { Refusal }
-
-fn blister(column: Int, row: Int) -> Injection {
-  Injection { lens: :blister, at: Spot { column, row } }
-}
 
 fn slope(take lenses: List<Lens>) -> Game {
   Game.sketched(

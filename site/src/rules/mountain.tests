@@ -1,4 +1,4 @@
-import ./lens { Lens }
+import ./lens { Lens, blister }
 import ./sketch
 
 fn hill() -> Mountain {
@@ -9,10 +9,6 @@ fn hill() -> Mountain {
     ##########
     ########XX
     """)
-}
-
-fn blister(column: Int, row: Int) -> Injection {
-  Injection { lens: :blister, at: Spot { column, row } }
 }
 
 test "a lens lifts what's above it by different amounts, and leaves what's below" {

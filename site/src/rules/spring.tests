@@ -1,4 +1,4 @@
-import ./lens { Injection }
+import ./lens { blister }
 import ./sketch
 
 fn ridge() -> Mountain {
@@ -13,10 +13,6 @@ fn ridge() -> Mountain {
 
 fn course(mountain: Mountain) -> (Int, Int, Int)? {
   find(mountain).map(spring => (spring.first_wet, spring.outlet.column, spring.last_wet))
-}
-
-fn blister(column: Int, row: Int) -> Injection {
-  Injection { lens: :blister, at: Spot { column, row } }
 }
 
 expect course(sketch.mountain("#~#")) is none
