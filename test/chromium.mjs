@@ -51,18 +51,34 @@ export async function evaluate(code) {
 export const read = (selector, property) => evaluate(`document.querySelector("${selector}")?.${property}`)
 
 export const box = selector => read(selector, "getBoundingClientRect().toJSON()")
-export const button = label => `[...document.querySelectorAll("button")].find(it => it.textContent.trim().startsWith("${label}"))`
+const button = label => `[...document.querySelectorAll("button")].find(it => it.textContent.trim().startsWith("${label}"))`
 export const press = label => evaluate(`${button(label)}.click()`)
+
+// The middle of a cell in the window, given the picture's box. The picture is 24 cells wide, and its
+// lowest row ends 16.25 cells from the top, as in site/src/grid.tests.
+export function middleOf(picture, column, row) {
+  const size = picture.width / 24
+  return { x: picture.x + (column + 0.5) * size, y: picture.y + (15.75 - row) * size }
+}
+
+async function until(condition) {
+  while (!(await condition())) await sleep(100)
+}
+
+export const caption = () => read(".caption p", "textContent")
+const isOver = () => read(".result", "textContent")
+
+export const waitForPage = () => until(caption)
+
+// The night is over once there's a card, or another move can be made.
+export const waitForMorning = () => until(async () => (await isOver()) || !(await evaluate(`${button("Hint")}.disabled`)))
 
 // Follows the hints until the game is won.
 export async function win() {
-  while (!(await read(".result", "textContent"))) {
-    if (await evaluate(`${button("Hint")}.disabled`)) {
-      await sleep(100)
-    } else {
-      await press("Hint")
-      await press("Inject")
-    }
+  while (!(await isOver())) {
+    await press("Hint")
+    await press("Inject")
+    await waitForMorning()
   }
 }
 
@@ -74,7 +90,7 @@ export async function withPage(address, steps) {
   try {
     const { targetId } = await send("Target.createTarget", { url: `http://127.0.0.1:${server.address().port}${address}` })
     sessionId = (await send("Target.attachToTarget", { targetId, flatten: true })).sessionId
-    while (!(await read(".caption p", "textContent"))) await sleep(100)
+    await waitForPage()
     await steps()
   } finally {
     send("Browser.close")

@@ -1,8 +1,7 @@
 #!/usr/bin/env node
 // Compares pictures of the built page's buttons in forced colors, which a page test can't turn on.
 import assert from "node:assert/strict"
-import { setTimeout as sleep } from "node:timers/promises"
-import { box, evaluate, press, read, send, visit, win, withPage } from "./chromium.mjs"
+import { box, evaluate, press, send, visit, waitForPage, win, withPage } from "./chromium.mjs"
 
 const forceColors = scheme => send("Emulation.setEmulatedMedia", {
   features: [{ name: "forced-colors", value: "active" }, { name: "prefers-color-scheme", value: scheme }],
@@ -28,7 +27,7 @@ const peak = number => `.peak:nth-child(${number})`
 async function reloadWith(finished) {
   await evaluate(`localStorage.progress = ${JSON.stringify(JSON.stringify({ finished }))}, document.body.remove()`)
   await visit("/")
-  while (!(await read(".caption p", "textContent"))) await sleep(100)
+  await waitForPage()
 }
 
 // Each of the twelve may be finished or not, and open or not. No two of those may look alike.

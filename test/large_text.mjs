@@ -1,8 +1,7 @@
 #!/usr/bin/env node
 // Ends games on the built page with the browser's text enlarged, which a page test can't do.
 import assert from "node:assert/strict"
-import { setTimeout as sleep } from "node:timers/promises"
-import { box, button, evaluate, press, read, send, win, withPage } from "./chromium.mjs"
+import { box, evaluate, middleOf, press, read, send, waitForMorning, win, withPage } from "./chromium.mjs"
 
 const overlap = (a, b) => a.left < b.right && b.left < a.right && a.top < b.bottom && b.top < a.bottom
 
@@ -13,11 +12,10 @@ async function resize(width, height, text) {
 
 async function injectInColumn3() {
   await evaluate(`document.querySelector("canvas").scrollIntoView()`)
-  const picture = await box("canvas"), size = picture.width / 24
-  const place = { x: picture.x + 2.5 * size, y: picture.y + 15.75 * size, clickCount: 1 }
+  const place = { ...middleOf(await box("canvas"), 2, 0), clickCount: 1 }
   await send("Input.dispatchMouseEvent", { type: "mouseMoved", ...place })
   for (const type of ["mousePressed", "mouseReleased"]) await send("Input.dispatchMouseEvent", { type, button: "left", ...place })
-  while (await evaluate(`${button("Hint")}.disabled && !document.querySelector(".result")`)) await sleep(100)
+  await waitForMorning()
 }
 
 async function expectCard(label) {

@@ -1,9 +1,7 @@
 #!/usr/bin/env node
 // Plays the built page with a pen that hovers. A page test has no pen, so this drives Chromium.
 import assert from "node:assert/strict"
-import { box, read, send, withPage } from "./chromium.mjs"
-
-const caption = () => read(".caption p", "textContent")
+import { box, caption, middleOf, read, send, withPage } from "./chromium.mjs"
 
 function pen(type, { x, y }, isDown) {
   const button = type == "mouseMoved" && !isDown ? "none" : "left"
@@ -24,8 +22,7 @@ async function tap(point) {
 
 await withPage("/", async () => {
   const picture = await box("canvas")
-  const size = picture.width / 24
-  const cell = (column, row) => ({ x: picture.x + (column + 0.5) * size, y: picture.y + (15.75 - row) * size })
+  const cell = (column, row) => middleOf(picture, column, row)
 
   // Wherever a stroke begins, and wherever the pen hovers afterward, the aim is where the stroke
   // ended. The hovering covers the rock, the sky and the page around the picture.

@@ -6,7 +6,7 @@
 // asks for each lens's first hint, in several minutes.
 import assert from "node:assert/strict"
 import { setTimeout as sleep } from "node:timers/promises"
-import { button, evaluate, press, read, send, withPage } from "./chromium.mjs"
+import { evaluate, press, read, send, waitForMorning, withPage } from "./chromium.mjs"
 
 const slowest = { Gentle: [903, 80], Steep: [770, 392], Sheer: [649, 242, 640, 414, 224, 853, 451] }
 const every = Array.from({ length: 999 }, (_, index) => index + 1)
@@ -53,7 +53,7 @@ await withPage("/?wild=steep-2", async () => {
   await open("Sheer", 417)
   await hint()
   await press("Inject")
-  while (await evaluate(`${button("Hint")}.disabled`)) await sleep(100)
+  await waitForMorning()
   console.log(`A second day's hint took ${await hint()} ms.`)
 
   await send("Emulation.setFocusEmulationEnabled", { enabled: true })
