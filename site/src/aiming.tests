@@ -2,7 +2,7 @@
 import random
 import test_tabs { BrowserTab, css, role, wait }
 import ./grid { cell_under, pixel }
-import ./helpers { aim, caption, days_left, no_aim, no_win, open_at, open_game, picked }
+import ./helpers { aim, caption, days_left, lenses, no_aim, no_win, open_at, open_game, picked }
 import ./pixels { is_molten }
 import ./rules/cell { Spot }
 import ./rules/game { Game }
@@ -193,6 +193,32 @@ test "with the mouse on the picture, Inject shows after H but not after an arrow
   expect not tab.is_visible(role(:button, "Inject"))
   tab.press("h")
   expect tab.is_visible(role(:button, "Inject"))
+}
+
+test "a right click, or a press that's dragged off the canvas, injects nothing" {
+  tab = open_game()
+  aim(tab, 12, 1)
+  tab.right_click(css("canvas"))
+  aim(tab, 12, 1)
+  tab.pointer_down()
+  aim(tab, 26, 1)
+  tab.pointer_up()
+  wait(4s)
+  expect lenses(tab) == ["Dome 9 cells"]
+}
+
+test "a finger only aims, and a button injects" {
+  tab = open_game()
+  tab.resize(390, 800)
+  (x, y) = pixel(tab, 12, 1)
+  tab.finger_down(css("canvas"), x - 60.0, y)
+  tab.finger_move(css("canvas"), x, y)
+  tab.finger_up()
+  wait(4s)
+  expect lenses(tab) == ["Dome 9 cells"]
+  tab.tap("Inject")
+  wait(4s)
+  expect tab.is_visible("The marmot is home") and not tab.overflows_horizontally(css("html"))
 }
 
 // Returns where that is in the window, since pointing may first scroll the picture into view.

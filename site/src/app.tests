@@ -1,8 +1,6 @@
-import test_tabs { css, wait }
-import ./grid { pixel }
-import ./helpers {
-  aim, caption, click_cell, days_left, goals, inject, lenses, no_aim, open_at, open_game,
-}
+// README.md's example, by the mouse and by the keys.
+import test_tabs { wait }
+import ./helpers { aim, caption, goals, inject, lenses, open_at, open_game }
 
 with test_tabs
 
@@ -16,110 +14,11 @@ test "a dome under the dip wins the first mountain, as its forecast says" {
   expect tab.is_visible("The marmot is home") and tab.is_visible("It took 1 day of swelling.")
 }
 
-test "a wasted day can be taken back" {
-  tab = open_game()
-  inject(tab, 12, 7)
-  expect goals(tab) == ["0/1", "1/1"] and tab.is_visible("The days have run out")
-  tab.click(each("Take it back", "Undo", "Restart"))
-  expect goals(tab) == ["0/1", "0/1"] and lenses(tab) == ["Dome 9 cells"]
-  expect tab.is_disabled("Undo") and not tab.is_visible("The days have run out")
-}
-
-test "a refused injection says why, and costs no day" {
-  tab = open_game()
-  for (column, row, reason) in [
-    (12, 2, "Too close! Magma can't touch a tunnel."),
-    (1, 0, "The whole lens has to fit inside the picture."),
-    (18, 11, "That would erupt. The whole lens needs rock above it."),
-    (3, 12, no_aim),
-  ] {
-    inject(tab, column, row)
-    expect caption(tab) == reason and lenses(tab) == ["Dome 9 cells"]
-  }
-}
-
-test "granite refuses a lens, which costs no day" {
-  tab = open_at("/?wild=steep-1", window: (1280, 900))
-  inject(tab, 11, 0)
-  expect caption(tab) == "Granite is too hard for magma to get into."
-  expect days_left(tab) == "2 days of swelling left"
-}
-
-test "so does a column that would grow too tall" {
-  tab = open_game(mountain: 9, window: (1280, 900))
-  inject(tab, 21, 0)
-  tab.click("Dome 9 cells")
-  inject(tab, 21, 0)
-  expect caption(tab) == "The mountain can't grow any taller there."
-  expect days_left(tab) == "2 days of swelling left"
-}
-
-test "a right click, or a press that's dragged off the canvas, injects nothing" {
-  tab = open_game()
-  aim(tab, 12, 1)
-  tab.right_click(css("canvas"))
-  aim(tab, 12, 1)
-  tab.pointer_down()
-  aim(tab, 26, 1)
-  tab.pointer_up()
+test "on a first visit, the up arrow twice and then Enter make the same move" {
+  tab = open_at("/")
+  for key in ["up", "up"] { tab.press(key) }
+  expect caption(tab) == "Dome in column 13, 8 deep: tunnels join, 1 boulder rolls."
+  tab.press("enter")
   wait(4s)
-  expect lenses(tab) == ["Dome 9 cells"]
-}
-
-test "a finger only aims, and a button injects" {
-  tab = open_game()
-  tab.resize(390, 800)
-  (x, y) = pixel(tab, 12, 1)
-  tab.finger_down(css("canvas"), x - 60.0, y)
-  tab.finger_move(css("canvas"), x, y)
-  tab.finger_up()
-  wait(4s)
-  expect lenses(tab) == ["Dome 9 cells"]
-  tab.tap("Inject")
-  wait(4s)
-  expect tab.is_visible("The marmot is home") and not tab.overflows_horizontally(css("html"))
-}
-
-test "a lens that's too deep shears the tunnel" {
-  tab = open_game(mountain: 2)
-  expect goals(tab) == ["1/1", "0/1"]
-  aim(tab, 11, 0)
-  expect caption(tab) == "Blister in column 12, 8 deep: a tunnel shears, 1 boulder rolls."
-  inject(tab, 11, 0)
-  expect goals(tab) == ["0/1", "1/1"]
-}
-
-test "the chosen lens is the one that's spent, and a double click spends only one day" {
-  tab = open_game(mountain: 5)
-  expect lenses(tab) == ["Sill 8 cells", "Dome 9 cells"]
-  tab.click("Dome 9 cells")
-  click_cell(tab, 17, 1)
-  inject(tab, 17, 1)
-  expect lenses(tab) == ["Sill 8 cells", "Day 1 spent"]
-  expect tab.texts(css(".days")).map(text => text.lower_ascii()) == ["1 day of swelling left"]
-  inject(tab, 10, 2)
-  expect tab.is_visible("It took 2 days of swelling.")
-  tab.click("Undo")
-  expect lenses(tab) == ["Sill 8 cells", "Day 1 spent"]
-}
-
-test "a boulder on the very top follows its arrow, even into the meadow" {
-  tab = open_game(mountain: 3)
-  aim(tab, 9, 6)
-  expect caption(tab) == "Dome in column 10, 3 deep: 2 boulders roll, the meadow is crushed."
-  inject(tab, 9, 6)
-  expect tab.is_visible("A boulder hit the meadow") and tab.is_visible("Meadow ruined")
-  tab.click("Take it back")
-  inject(tab, 8, 6)
-  expect goals(tab) == ["1/1", "2/2"] and tab.is_visible("Meadow unharmed")
-}
-
-test "a flood ends the game, although there's a day left" {
-  tab = open_game(mountain: 8)
-  aim(tab, 10, 3)
-  expect caption(tab).ends_with("the meadow floods.")
-  inject(tab, 10, 3)
-  expect tab.is_visible("The meadow is flooded") and tab.is_visible("Meadow ruined")
-  inject(tab, 5, 0)
-  expect lenses(tab) == ["Dome 9 cells", "Day 1 spent"] and tab.is_disabled("Hint")
+  expect tab.is_visible("The marmot is home")
 }

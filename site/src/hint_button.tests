@@ -1,7 +1,13 @@
+// What Hint says and marks. scrolling.tests checks that it's on the screen.
 import test_tabs { BrowserTab, css, role, wait }
 import ./helpers {
-  caption, days_left, follow_hints, no_aim, no_win, open_at, open_game, pick, picked,
+  aim, caption, days_left, follow_hints, inject, no_aim, no_win, open_at, open_game, pick, picked,
 }
+import ./pixels { above, cells_of, open_full_size, open_wild_full_size, probe, white }
+import ./rules/cell { Spot }
+import ./rules/game { Game }
+import ./rules/wild/grades { Wild }
+import ./rules/wild/maker
 
 with test_tabs
 
@@ -20,7 +26,7 @@ test "the hints lead through every mountain, from the first to the last" {
 
 test "a hint says so when the game can no longer be won" {
   tab = open_game(mountain: 5)
-  helpers.inject(tab, 3, 0)
+  inject(tab, 3, 0)
   tab.click("Hint")
   expect caption(tab) == no_win
   tab.click("Undo")
@@ -30,7 +36,7 @@ test "a hint says so when the game can no longer be won" {
 test "a hint goes on from the player's own first day" {
   tab = open_game(mountain: 5)
   tab.click("Dome 9 cells")
-  helpers.inject(tab, 17, 0)
+  inject(tab, 17, 0)
   tab.click("Hint")
   expect caption(tab) == "Sill in column 11, 8 deep: tunnels join."
 }
@@ -38,7 +44,7 @@ test "a hint goes on from the player's own first day" {
 test "a mouse can cross the picture on its way from Hint to Inject" {
   tab = open_game()
   tab.click("Hint")
-  helpers.aim(tab, 22, 1)
+  aim(tab, 22, 1)
   tab.hover(css(".caption p"))
   tab.click("Inject")
   wait(4s)
@@ -47,14 +53,14 @@ test "a mouse can cross the picture on its way from Hint to Inject" {
 
 test "a mouse that only crosses the picture leaves it as it was, with any hint or none" {
   tab = open_game(mountain: 5)
-  if each(none, some(3), some(10), some(17)) is some(column) { helpers.inject(tab, column, 0) }
+  if each(none, some(3), some(10), some(17)) is some(column) { inject(tab, column, 0) }
   tab.hover(css("h1"))
   if each(false, true) { tab.click("Hint") }
   before = tab.texts(css(".caption"))
 
   // These are a place that's allowed, one that's refused, the sky and the magma chamber.
   for (column, row) in [(20, 0), (0, 0), (2, 14), (12, -1)] {
-    helpers.aim(tab, column, row)
+    aim(tab, column, row)
     tab.hover(css("h1"))
     expect tab.texts(css(".caption")) == before
   }
@@ -158,9 +164,67 @@ test "the help says that Hint goes by the picked lens" {
 
 test "a dead end is one for every lens" {
   tab = open_game(mountain: 9)
-  helpers.inject(tab, 2, 0)
+  inject(tab, 2, 0)
   tab.click("Hint")
   pick(tab, 2)
   expect picked(tab) == "Dome"
   expect caption(tab) == no_win
+}
+
+test "a hint's mark stays on its cell while the mouse is elsewhere, until the day is played" {
+  tab = open_full_size(5)
+  spot = Spot { column: 10, row: 2 }
+  tab.click("Hint")
+  aim(tab, 20, 0)
+  wait(300ms)
+  expect probe(tab, spot, 0, 0) == white
+  inject(tab, 20, 0)
+  expect probe(tab, spot, 0, 0) != white
+}
+
+// The cells that have a hint's white dot.
+fn marks(tab: BrowserTab, game: Game) -> List<Spot> {
+  wait(300ms)
+  cells_of(game).filter(spot => probe(tab, spot, 0, 0) == white and probe(tab, spot, 0, 4) == white)
+}
+
+test "a lens of another shape takes the mark away, until Hint is pressed again" {
+  set_time_limit(120s)
+  wild = Wild { grade: :steep, number: 1 }
+  (tab, start) = (open_wild_full_size(wild), maker.level(wild).start)
+  pick(tab, 2)
+  tab.click("Hint")
+  first = marks(tab, start)
+  expect first.map(spot => spot.column + 1) == [9]
+  for position in [1, 2, 1] {
+    pick(tab, position)
+    expect marks(tab, start).is_empty()
+  }
+
+  tab.click("Hint")
+  expect marks(tab, start).map(spot => spot.column + 1) == [17]
+  pick(tab, 2)
+  tab.click("Hint")
+  expect marks(tab, start) == first
+}
+
+test "a lens of the same shape keeps the mark" {
+  wild = Wild { grade: :steep, number: 2 }
+  (tab, start) = (open_wild_full_size(wild), maker.level(wild).start)
+  pick(tab, 2)
+  tab.click("Hint")
+  pick(tab, 1)
+  expect marks(tab, start) == [Spot { column: 17, row: above(start, 17).row - 9 }]
+}
+
+test "a dead end has no mark" {
+  wild = Wild { grade: :steep, number: 1 }
+  (tab, start) = (open_wild_full_size(wild), maker.level(wild).start)
+  at = Spot { column: 1, row: above(start, 1).row - 3 }
+  aim(tab, at.column, at.row)
+  expect caption(tab).starts_with("Blister in column 2, 3 deep:")
+  inject(tab, at.column, at.row)
+  tab.click("Hint")
+  expect caption(tab) == no_win
+  expect marks(tab, start.play(Injection { lens: :blister, at }).game).is_empty()
 }

@@ -1,8 +1,9 @@
-// This reads each mountain's whole picture back, and compares it with the game.
+// These read the picture back, and compare it with the game or with the first mountain's sketch.
 import test_tabs { BrowserTab, open_blank_tab, wait }
-import ../helpers { open_at }
+import ../helpers { inject, open_at, open_game }
 import ../pixels {
-  Color, cells_of, color_of, expect_picture, lit, open_full_size, open_wild_full_size, probe, unlit,
+  Color, cells_of, color_of, expect_picture, is_molten, lit, open_full_size, open_wild_full_size,
+  probe, unlit, white,
 }
 import ../rules/cell { Spot }
 import ../rules/levels
@@ -87,4 +88,59 @@ test "on any screen, and after any other, a cell is drawn where a pointer would 
       expect seen == if start.burrow().has(spot) { lit } else { unlit }
     }
   }
+}
+
+fn is_sky(tab: BrowserTab, column: Int, row: Int) -> Bool {
+  (red, _, blue) = color_of(tab, column, row)
+  blue > 180 and blue >= red
+}
+
+test "each column is drawn to its height" {
+  tab = open_game()
+  for (column, height) in [(5, 6), (6, 7), (11, 9), (18, 12), (20, 11)] {
+    expect is_sky(tab, column, height) and not is_sky(tab, column, height - 1)
+  }
+}
+
+// Reads a row of cells, with o for a lit tunnel and a dot for a dark one.
+fn tunnels_in(tab: BrowserTab, row: Int) -> Text {
+  List
+    .filled_by(24, column => {
+      seen = color_of(tab, column, row)
+      if seen == lit { "o" } else if seen == unlit { "." } else { "#" }
+    })
+    .join("")
+}
+
+test "tunnels are lit as far as the marmot can walk" {
+  tab = open_game()
+  expect tunnels_in(tab, 5) == "##.#####..#####ooo######"
+  expect tunnels_in(tab, 4) == "##.###...#.###.##ooo####"
+}
+
+// A boulder's middle is on the shaft of its white arrow.
+fn is_boulder(tab: BrowserTab, column: Int, row: Int) -> Bool {
+  color_of(tab, column, row) == white
+}
+
+test "a boulder stands on its column" {
+  tab = open_game()
+  expect is_boulder(tab, 13, 9) and not is_boulder(tab, 15, 8)
+}
+
+test "after a day, the picture has the lens, the joined tunnel and the boulder in its hollow" {
+  tab = open_game()
+  inject(tab, 12, 0)
+  wait(2s)
+  thickness = [9, 10, 11, 12, 13, 14, 15].map(
+    column => [0, 1, 2, 3].count(row => is_molten(tab, column, row))
+  )
+  expect thickness == [0, 1, 2, 3, 2, 1, 0]
+
+  // The den in column 20 is empty, since the marmot has gone out.
+  expect tunnels_in(tab, 5) == "##o#####oooooooooo######"
+  expect tunnels_in(tab, 4) == "##o###ooo########oooo###"
+  expect tunnels_in(tab, 3) == "##ooooo#################"
+  expect is_boulder(tab, 15, 8) and not is_boulder(tab, 13, 11)
+  expect is_sky(tab, 12, 12) and not is_sky(tab, 12, 11)
 }

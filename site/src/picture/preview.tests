@@ -1,8 +1,8 @@
 // These compare the preview with a day, and then the next morning's picture with the same day.
 import test_tabs { BrowserTab, css, wait }
-import ../helpers { aim, caption, click_cell, no_win, pick }
+import ../helpers { aim, click_cell, open_game }
 import ../pixels {
-  Color, above, cells_of, columns_where, expect_picture, open_full_size, open_wild_full_size, probe,
+  Color, above, cells_of, color_of, columns_where, expect_picture, open_full_size, probe,
   wet_columns, white,
 }
 import ../rules/cell { Spot }
@@ -10,8 +10,6 @@ import ../rules/game { Game }
 import ../rules/lens { Lens }
 import ../rules/levels
 import ../rules/solver
-import ../rules/wild/grades { Wild }
-import ../rules/wild/maker
 
 with test_tabs
 
@@ -149,60 +147,16 @@ test "a refused place is crossed out, and has no preview" {
   expect probe(tab, spot, 0, 0) == (255, 122, 107) and probe(tab, spot, -18, 0) != lens_edge
 }
 
-test "a hint's mark stays on its cell while the mouse is elsewhere, until the day is played" {
-  tab = open_full_size(5)
-  spot = Spot { column: 10, row: 2 }
-  tab.click("Hint")
-  aim(tab, 20, 0)
+test "aiming outlines the lens, the lifted tunnel and the boulder's end, until the mouse leaves" {
+  tab = open_game()
+  cells = [(12, 0), (12, 1), (14, 1), (15, 1), (14, 2), (12, 5), (12, 6), (15, 8)]
+  plain = cells.map(((column, row)) => color_of(tab, column, row))
+  aim(tab, 12, 1)
   wait(300ms)
-  expect probe(tab, spot, 0, 0) == white
-  helpers.inject(tab, 20, 0)
-  expect probe(tab, spot, 0, 0) != white
-}
+  is_marked = List.filled_by(cells.size, i => color_of(tab, cells[i].0, cells[i].1) != plain[i])
+  expect is_marked == [false, true, true, false, false, true, false, true]
 
-// The cells that have a hint's white dot.
-fn marks(tab: BrowserTab, game: Game) -> List<Spot> {
+  tab.hover(css("h1"))
   wait(300ms)
-  cells_of(game).filter(spot => probe(tab, spot, 0, 0) == white and probe(tab, spot, 0, 4) == white)
-}
-
-test "a lens of another shape takes the mark away, until Hint is pressed again" {
-  set_time_limit(120s)
-  wild = Wild { grade: :steep, number: 1 }
-  (tab, start) = (open_wild_full_size(wild), maker.level(wild).start)
-  pick(tab, 2)
-  tab.click("Hint")
-  first = marks(tab, start)
-  expect first.map(spot => spot.column + 1) == [9]
-  for position in [1, 2, 1] {
-    pick(tab, position)
-    expect marks(tab, start).is_empty()
-  }
-
-  tab.click("Hint")
-  expect marks(tab, start).map(spot => spot.column + 1) == [17]
-  pick(tab, 2)
-  tab.click("Hint")
-  expect marks(tab, start) == first
-}
-
-test "a lens of the same shape keeps the mark" {
-  wild = Wild { grade: :steep, number: 2 }
-  (tab, start) = (open_wild_full_size(wild), maker.level(wild).start)
-  pick(tab, 2)
-  tab.click("Hint")
-  pick(tab, 1)
-  expect marks(tab, start) == [Spot { column: 17, row: above(start, 17).row - 9 }]
-}
-
-test "a dead end has no mark" {
-  wild = Wild { grade: :steep, number: 1 }
-  (tab, start) = (open_wild_full_size(wild), maker.level(wild).start)
-  at = Spot { column: 1, row: above(start, 1).row - 3 }
-  aim(tab, at.column, at.row)
-  expect caption(tab).starts_with("Blister in column 2, 3 deep:")
-  helpers.inject(tab, at.column, at.row)
-  tab.click("Hint")
-  expect caption(tab) == no_win
-  expect marks(tab, start.play(Injection { lens: :blister, at }).game).is_empty()
+  expect cells.map(((column, row)) => color_of(tab, column, row)) == plain
 }
