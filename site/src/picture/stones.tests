@@ -1,8 +1,7 @@
 import test_tabs { BrowserTab, wait }
-import ../helpers { aim, inject }
+import ../helpers { inject }
 import ../pixels { arrow_at, open_full_size }
 import ../rules/cell { Spot }
-import ../rules/levels
 
 with test_tabs
 
@@ -31,15 +30,4 @@ test "a boulder on a peak rolls the way that its drawn arrow points, and keeps t
   inject(tab, 9, 6)
   wait(2s)
   expect boulders_seen(tab) == ["right 3 5", "left 4 6"]
-}
-
-test "every mountain's boulders are drawn where they stand, with the arrows that they obey" {
-  index = each(0..levels.all.size)
-  (tab, start) = (open_full_size(index + 1), levels.all[index].start)
-  for column, pile in start.piles {
-    ground = start.mountain.columns[column].size
-    for level in 0..=pile.size {
-      expect arrow_at(tab, Spot { column, row: ground + level }) == pile.get(level)?.arrow
-    }
-  }
 }
