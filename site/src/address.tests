@@ -23,7 +23,7 @@ test "the address follows the open mountain, and Back passes over them all" {
   expect tab.address() == "/?from=elsewhere" and title(tab) == "First Stirrings"
 }
 
-// The game that it's compared with is made natively, and the page's is made by JavaScript.
+// The game that it's compared with is made natively, and the page's is made by Wasm.
 fn expect_start_of_sheer_417(tab: BrowserTab) {
   start = maker.level(Wild { grade: :sheer, number: 417 }).start
   tab.resize(1400, 834)

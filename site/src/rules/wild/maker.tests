@@ -1,4 +1,4 @@
-// These check the ticket's words on the mountains themselves, and don't use fair.stet.
+// These check README.md's rules on the mountains themselves, and don't use fair.stet.
 import codec
 import sha256
 import ../boulders
