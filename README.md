@@ -14,9 +14,9 @@ this and open http://127.0.0.1:8080.
 
 A first visit opens "First Stirrings", where the tunnel has sagged apart.
 
-1. Press the up arrow twice, or point at the rock just under the tunnel's dip, in the second row from
-   the bottom. An outline shows tomorrow, and the line under the picture says "Dome in column 13,
-   8 deep: tunnels join, 1 boulder rolls."
+1. Press the up arrow twice, or point at the cell just under the tunnel's lowest piece. An outline
+   shows tomorrow, and the line under the picture says "Dome in column 13, 8 deep: tunnels join,
+   1 boulder rolls."
 2. Press Enter, or click. The mountain swells, and a card says "The marmot is home".
 
 With a finger or a pen, drag to aim and then press Inject. Undo is free, and "How to play" lists the
